@@ -1,0 +1,115 @@
+// All the particles of one charge. Each keeps its position in a list for the whole run, so that
+// claims can follow it from one step to the next.
+import ./landscape { Charge, Ring, Side, Sweep, Voltages, center, height, ring_count }
+
+// How much heat a cloud sheds in each step.
+pub const cooling = 1
+
+pub type Place = trapped(Ring) | combined | lost(Side)
+
+// How the cloud on each ring rolls in one step.
+pub type Sweeps = [Sweep; ring_count]
+
+pub type Swarm {
+  pub readonly places: List<Place>,
+  // The particles on a ring make one cloud, and share one heat.
+  pub readonly heat: [Size; ring_count],
+}
+
+// Returns cold clouds of these sizes.
+pub fn Swarm.new(counts: [u8; ring_count]) -> Swarm {
+  claim result.places.size == counts.sum()
+  claim every place in result.places { place is :trapped(_) }
+
+  var places = List<Place>()
+  for ring in 0..ring_count {
+    invariant places.size == counts[..ring].sum()
+
+    places.grow_by(counts[ring], :trapped(ring))
+  }
+
+  Swarm { places, heat: [0; ring_count] }
+}
+
+// The numbers that the player sees.
+pub data Census { on_ring: [Size; ring_count], combined: Size, lost: Size }
+
+pub fn Census.trapped(self) -> Int { @on_ring.sum() }
+
+pub fn Swarm.census(self) -> Census {
+  claim result.trapped() + result.combined + result.lost == @places.size
+  claim every ring in 0..ring_count {
+    result.on_ring[ring] == @places.count(place => place == :trapped(ring))
+  }
+
+  claim result.combined == @places.count(place => place is :combined)
+  claim result.lost == @places.count(place => place is :lost(_))
+
+  var census = Census { on_ring: [0; ring_count], combined: 0, lost: 0 }
+  for place in @places {
+    match place {
+      :trapped(ring) => census.on_ring[ring] += 1
+      :combined => census.combined += 1
+      :lost(_) => census.lost += 1
+    }
+  }
+
+  census
+}
+
+// Loses every cloud that has a way out.
+pub fn Swarm.spill(edit self, sweeps: Sweeps) {
+  for edit place in @places {
+    if place is :trapped(ring) and sweeps[ring].exit is some(side) { place = :lost(side) }
+  }
+}
+
+// Returns a particle of the leftmost cloud that rolls over the center.
+pub fn Swarm.next_to_combine(self, sweeps: Sweeps) -> Size? {
+  for ring in 0..ring_count {
+    if sweeps[ring].covers(center) and @places.find(:trapped(ring)) is some(index) { return index }
+  }
+
+  none
+}
+
+pub fn Swarm.combine(edit self, index: Size) {
+  require index < @places.size
+
+  @places[index] = :combined
+}
+
+// Brings each trapped particle to rest, taking the clouds from left to right.
+pub fn Swarm.settle(edit self, voltages: Voltages, charge: Charge, sweeps: Sweeps) {
+  before = @places
+  var crowds: [Size; ring_count] = [0; ring_count]
+  @heat = [0; ring_count]
+  for from in 0..ring_count {
+    for index, place in before {
+      if place != :trapped(from) { continue }
+      to = resting_ring(voltages, charge, sweeps[from], crowds)
+      @places[index] = :trapped(to)
+      crowds[to] += 1
+      @heat[to] = max(@heat[to], sweeps[from].energy - height(voltages, charge, to) - cooling)
+    }
+  }
+}
+
+// Returns the lowest ring of the sweep. Like charges repel, so a tie goes to the emptiest ring, and
+// after that to the leftmost.
+fn resting_ring(
+  voltages: Voltages,
+  charge: Charge,
+  sweep: Sweep,
+  crowds: [Size; ring_count],
+) -> Ring {
+  var best = sweep.first
+  for ring in sweep.first..=sweep.last {
+    if (height(voltages, charge, ring), crowds[ring])
+        < (height(voltages, charge, best), crowds[best]) {
+      best = ring
+    }
+  }
+
+  best
+}

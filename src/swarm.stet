@@ -31,6 +31,8 @@ pub fn Swarm.new(counts: [u8; ring_count]) -> Swarm {
   Swarm { places, heat: [0; ring_count] }
 }
 
+pub spec fn Swarm.combined(self) -> Int { @places.count(place => place is :combined) }
+
 // The numbers that the player sees.
 pub data Census { on_ring: [Size; ring_count], combined: Size, lost: Size }
 
@@ -42,7 +44,7 @@ pub fn Swarm.census(self) -> Census {
     result.on_ring[ring] == @places.count(place => place == :trapped(ring))
   }
 
-  claim result.combined == @places.count(place => place is :combined)
+  claim result.combined == @combined()
   claim result.lost == @places.count(place => place is :lost(_))
 
   var census = Census { on_ring: [0; ring_count], combined: 0, lost: 0 }
@@ -59,6 +61,16 @@ pub fn Swarm.census(self) -> Census {
 
 // Loses every cloud that has a way out.
 pub fn Swarm.spill(edit self, sweeps: Sweeps) {
+  claim @places.size == old @places.size and @combined() == (old self).combined()
+  claim every index, before in old @places {
+    @places[index]
+      == if before is :trapped(ring) and sweeps[ring].exit is some(side) {
+        :lost(side)
+      } else {
+        before
+      }
+  }
+
   for edit place in @places {
     if place is :trapped(ring) and sweeps[ring].exit is some(side) { place = :lost(side) }
   }
@@ -66,6 +78,10 @@ pub fn Swarm.spill(edit self, sweeps: Sweeps) {
 
 // Returns a particle of the leftmost cloud that rolls over the center.
 pub fn Swarm.next_to_combine(self, sweeps: Sweeps) -> Size? {
+  claim if result is some(index) {
+    index < @places.size and @places[index] is :trapped(ring) and sweeps[ring].covers(center)
+  }
+
   for ring in 0..ring_count {
     if sweeps[ring].covers(center) and @places.find(:trapped(ring)) is some(index) { return index }
   }
@@ -79,13 +95,32 @@ pub fn Swarm.combine(edit self, index: Size) {
   @places[index] = :combined
 }
 
+// Trapped particles have stayed inside their sweeps, and the others haven't changed.
+spec fn is_settling(before: [Place], after: [Place], sweeps: Sweeps) -> Bool {
+  after.size == before.size and every index, place in before {
+    if place is :trapped(from) {
+      after[index] is :trapped(to) and sweeps[from].covers(to)
+    } else {
+      after[index] == place
+    }
+  }
+}
+
 // Brings each trapped particle to rest, taking the clouds from left to right.
 pub fn Swarm.settle(edit self, voltages: Voltages, charge: Charge, sweeps: Sweeps) {
+  require every ring in 0..ring_count { sweeps[ring].covers(ring) }
+  claim is_settling(old @places, @places, sweeps)
+  claim @combined() == (old self).combined()
+
   before = @places
   var crowds: [Size; ring_count] = [0; ring_count]
   @heat = [0; ring_count]
   for from in 0..ring_count {
+    invariant is_settling(before, @places, sweeps) and @combined() == (old self).combined()
+
     for index, place in before {
+      invariant is_settling(before, @places, sweeps) and @combined() == (old self).combined()
+
       if place != :trapped(from) { continue }
       to = resting_ring(voltages, charge, sweeps[from], crowds)
       @places[index] = :trapped(to)
@@ -103,6 +138,14 @@ fn resting_ring(
   sweep: Sweep,
   crowds: [Size; ring_count],
 ) -> Ring {
+  require sweep.first <= sweep.last
+  claim sweep.covers(result)
+  claim every ring in 0..ring_count {
+    if sweep.covers(ring) {
+      height(voltages, charge, result) <= height(voltages, charge, ring)
+    }
+  }
+
   var best = sweep.first
   for ring in sweep.first..=sweep.last {
     if (height(voltages, charge, ring), crowds[ring])

@@ -1,6 +1,6 @@
 // The trap, and what one step does to it.
 import arrays
-import ./landscape { Charge, Ring, Voltages, center, height, ring_count }
+import ./landscape { Charge, Ring, Voltages, can_leave, center, height, is_clear, ring_count }
 import ./swarm { Place, Swarm, Sweeps }
 
 // How many particles start on each ring.
@@ -13,8 +13,13 @@ pub type Trap {
   // The heat that every particle has gained so far, added up. Cooling doesn't take it back.
   pub readonly heating: Size = 0,
 }
+  // **In pairs.** As many positive particles have combined as negative ones.
+  claim @positive.combined() == @negative.combined()
 
 pub fn Trap.new(voltages: Voltages, positive: Counts, negative: Counts) -> Trap {
+  claim result.positive.places.size == positive.sum()
+  claim result.negative.places.size == negative.sum()
+
   Trap { voltages, positive: Swarm.new(positive), negative: Swarm.new(negative) }
 }
 
@@ -27,30 +32,121 @@ pub fn Trap.swarm(self, charge: Charge) -> read Swarm {
 
 // How each cloud of this charge would roll if the rings changed to `next`.
 pub fn Trap.sweeps(self, charge: Charge, next: Voltages) -> Sweeps {
+  claim every ring in 0..ring_count {
+    result[ring] == landscape.sweep(
+      next,
+      charge,
+      ring,
+      @swarm(charge).heat[ring] + landscape.shake(@voltages, next),
+    )
+  }
+
   shake = landscape.shake(@voltages, next)
   heat = @swarm(charge).heat
   arrays.filled_by(ring => landscape.sweep(next, charge, ring, heat[ring] + shake))
 }
 
+// The energy that the screen explains: the height of a cloud's ring, its heat and the shake.
+spec fn Trap.energy(self, charge: Charge, ring: Ring, next: Voltages) -> Int {
+  height(next, charge, ring) + @swarm(charge).heat[ring] + landscape.shake(@voltages, next)
+}
+
+// Whether a particle has the energy for every hill between two places. One that has combined or is
+// lost stays so, and one that has a way out takes it.
+spec fn Trap.can_go(self, charge: Charge, next: Voltages, before: Place, after: Place) -> Bool {
+  :trapped(from) = before else return after == before
+  energy = @energy(charge, from, next)
+  is_held = not can_leave(next, charge, energy, from, :left)
+    and not can_leave(next, charge, energy, from, :right)
+  match after {
+    :trapped(to) => is_held and is_clear(next, charge, energy, from, to)
+    :combined => is_held and is_clear(next, charge, energy, from, center)
+    :lost(side) => can_leave(next, charge, energy, from, side)
+  }
+}
+
+spec fn Trap.can_become(self, charge: Charge, next: Voltages, after: Swarm) -> Bool {
+  before = @swarm(charge).places
+  after.places.size == before.size
+    and every index, place in before { @can_go(charge, next, place, after.places[index]) }
+}
+
 // Returns the trap after the rings have changed to `next`, and the clouds have come to rest.
 pub fn Trap.after(self, next: Voltages) -> Trap {
+  // **Nothing appears or vanishes.**
+  claim result.positive.places.size == @positive.places.size
+  claim result.negative.places.size == @negative.places.size
+
+  // **No hill is crossed without the energy for it.**
+  claim @can_become(:positive, next, result.positive)
+  claim @can_become(:negative, next, result.negative)
+  claim result.voltages == next
+
   positive_sweeps = @sweeps(:positive, next)
   negative_sweeps = @sweeps(:negative, next)
   var positive = @positive, negative = @negative
   positive.spill(positive_sweeps)
   negative.spill(negative_sweeps)
-
-  while positive.next_to_combine(positive_sweeps) is some(one)
-      and negative.next_to_combine(negative_sweeps) is some(other) {
-    positive.combine(one)
-    negative.combine(other)
-  }
-
+  combine_pairs(edit positive, positive_sweeps, edit negative, negative_sweeps)
   positive.settle(next, :positive, positive_sweeps)
   negative.settle(next, :negative, negative_sweeps)
+
+  proof sweeps_keep_the_rule(self, :positive, next, positive_sweeps, positive)
+  proof sweeps_keep_the_rule(self, :negative, next, negative_sweeps, negative)
   heating =
     @heating + @heat_gained(:positive, next, positive) + @heat_gained(:negative, next, negative)
   Trap { voltages: next, positive, negative, heating }
+}
+
+// Combines the particles that roll over the center, until one charge has none left there.
+fn combine_pairs(edit one: Swarm, one_sweeps: Sweeps, edit other: Swarm, other_sweeps: Sweeps) {
+  claim one.combined() - (old one).combined() == other.combined() - (old other).combined()
+  claim is_combining(old one.places, one.places, one_sweeps)
+  claim is_combining(old other.places, other.places, other_sweeps)
+
+  while one.next_to_combine(one_sweeps) is some(first)
+      and other.next_to_combine(other_sweeps) is some(second) {
+    invariant one.combined() - (old one).combined() == other.combined() - (old other).combined()
+    invariant is_combining(old one.places, one.places, one_sweeps)
+    invariant is_combining(old other.places, other.places, other_sweeps)
+
+    one.combine(first)
+    other.combine(second)
+  }
+}
+
+// The only particles that have changed rolled over the center, and have combined.
+spec fn is_combining(before: [Place], after: [Place], sweeps: Sweeps) -> Bool {
+  after.size == before.size and every index, place in before {
+    after[index] == place
+      or (after[index] is :combined and place is :trapped(ring) and sweeps[ring].covers(center))
+  }
+}
+
+// What spilling, combining and settling come to for one particle.
+spec fn follows(sweeps: Sweeps, before: Place, after: Place) -> Bool {
+  :trapped(from) = before else return after == before
+  match after {
+    :trapped(to) => sweeps[from].exit is none and sweeps[from].covers(to)
+    :combined => sweeps[from].exit is none and sweeps[from].covers(center)
+    :lost(side) => sweeps[from].exit == some(side)
+  }
+}
+
+proof fn sweeps_keep_the_rule(
+  trap: Trap,
+  charge: Charge,
+  next: Voltages,
+  sweeps: Sweeps,
+  after: Swarm,
+) {
+  require sweeps == trap.sweeps(charge, next)
+  require after.places.size == trap.swarm(charge).places.size
+  require every index, place in trap.swarm(charge).places {
+    follows(sweeps, place, after.places[index])
+  }
+
+  claim trap.can_become(charge, next, after)
 }
 
 // Each trapped particle gains the shake, and every volt that it falls.

@@ -1,0 +1,140 @@
+// A plain version of the model, written from its description for the player. It counts clouds where
+// the real code follows particles, and calls none of that code.
+import arrays
+import ./landscape { Charge, Voltages }
+import ./trap { Trap }
+
+data Cloud { ring: Int, sign: Int, count: Int, heat: Int }
+
+data Model {
+  voltages: Voltages,
+  clouds: List<Cloud>,
+  pairs: Int = 0,
+  lost: Int = 0,
+  heating: Int = 0,
+}
+
+// Rings -1 and 9 are the grounded ends.
+fn Model.height(self, cloud: Cloud, ring: Int) -> Int {
+  if 0 <= ring <= 8 { cloud.sign * @voltages[ring] } else { 0 }
+}
+
+fn Model.energy(self, cloud: Cloud) -> Int { @height(cloud, cloud.ring) + cloud.heat }
+
+fn Model.reaches(self, cloud: Cloud, goal: Int) -> Bool {
+  for ring in min(cloud.ring, goal)..=max(cloud.ring, goal) {
+    if @height(cloud, ring) > @energy(cloud) { return false }
+  }
+
+  true
+}
+
+fn Model.count(self, sign: Int, ring: Int) -> Int {
+  @clouds.filter(cloud => cloud.sign == sign and cloud.ring == ring).sum(cloud => cloud.count)
+}
+
+fn Model.step(edit self, next: Voltages) {
+  var shake = 0
+  for ring in 0..9 { shake = max(shake, (next[ring] - @voltages[ring]).abs() - 1) }
+  @voltages = next
+
+  var held = List<Cloud>()
+  for cold in copy @clouds {
+    cloud = Cloud { ..cold, heat: cold.heat + shake }
+    @heating += shake * cloud.count
+    if @reaches(cloud, -1) or @reaches(cloud, 9) { @lost += cloud.count } else { held.push(cloud) }
+  }
+
+  crossing = [1, -1].map(
+    sign => held
+      .filter(cloud => cloud.sign == sign and @reaches(cloud, 4))
+      .sum(cloud => cloud.count)
+  )
+  pairs = min(crossing[0], crossing[1])
+  @pairs += pairs
+  @clouds.clear()
+  for sign in [1, -1] {
+    var unpaired = pairs
+    for cloud in held.filter(each => each.sign == sign).sorted_by(each => each.ring) {
+      paired = if @reaches(cloud, 4) { min(unpaired, cloud.count) } else { 0 }
+      unpaired -= paired
+      @heating += paired * max(@height(cloud, cloud.ring) - @height(cloud, 4), 0)
+      for _ in paired..cloud.count { @settle_one(cloud) }
+    }
+  }
+}
+
+fn Model.settle_one(edit self, cloud: Cloud) {
+  reached = List.filled_by(9, ring => ring).filter(ring => @reaches(cloud, ring))
+  ring = reached.sorted_by(each => (@height(cloud, each), @count(cloud.sign, each), each))[0]
+  fall = @height(cloud, cloud.ring) - @height(cloud, ring)
+  @heating += fall
+  heat = max(cloud.heat + fall - 1, 0)
+  if @clouds.find_where(each => each.ring == ring and each.sign == cloud.sign) is some(index) {
+    @clouds[index].count += 1
+    @clouds[index].heat = max(@clouds[index].heat, heat)
+  } else {
+    @clouds.push(Cloud { ring, sign: cloud.sign, count: 1, heat })
+  }
+}
+
+fn expect_same(real: Trap, model: Model) {
+  expect real.heating == model.heating
+  expect real.positive.census().lost + real.negative.census().lost == model.lost
+  for charge in Charge.all {
+    census = real.swarm(charge).census()
+    expect census.combined == model.pairs
+    for ring in 0..9 {
+      expect census.on_ring[ring] == model.count(charge.sign, ring)
+    }
+  }
+
+  for cloud in model.clouds {
+    expect real.swarm(if cloud.sign > 0 { :positive } else { :negative }).heat[cloud.ring]
+      == cloud.heat
+  }
+}
+
+type Few = u8 where it <= 7
+type Low = Int where -2 <= it <= 2
+
+// Most landscapes spill everything at once, so these have a wall for each charge at both ends.
+fn walled(middle: [Low; 5]) -> Voltages {
+  [-4, 4, middle[0], middle[1], middle[2], middle[3], middle[4], 4, -4]
+}
+
+fn compare(start: Voltages, positive: [Few; 9], negative: [Few; 9], steps: [Voltages]) {
+  var real = Trap.new(
+    start,
+    arrays.map(positive, count => u8(count)),
+    arrays.map(negative, count => u8(count)),
+  )
+  var model = Model { voltages: start, clouds: [] }
+  for ring in 0..9 {
+    model.clouds.push(Cloud { ring, sign: 1, count: positive[ring], heat: 0 })
+    model.clouds.push(Cloud { ring, sign: -1, count: negative[ring], heat: 0 })
+  }
+
+  for next in steps {
+    real = real.after(next)
+    model.step(next)
+    expect_same(real, model)
+  }
+}
+
+test "the trap agrees with the plain model" (
+  start: Voltages,
+  positive: [Few; 9],
+  negative: [Few; 9],
+  steps: List<Voltages>,
+) {
+  compare(start, positive, negative, [start] + steps)
+}
+
+test "it agrees between high walls too" (
+  positive: [Few; 9],
+  negative: [Few; 9],
+  steps: List<[Low; 5]>,
+) {
+  compare(walled([0; 5]), positive, negative, steps.map(walled))
+}

@@ -30,6 +30,12 @@ pub fn Trap.swarm(self, charge: Charge) -> read Swarm {
   }
 }
 
+pub fn Trap.pairs(self) -> Size { @positive.census().combined }
+
+pub fn Trap.has_lost_any(self) -> Bool {
+  @positive.census().lost > 0 or @negative.census().lost > 0
+}
+
 // How each cloud of this charge would roll if the rings changed to `next`.
 pub fn Trap.sweeps(self, charge: Charge, next: Voltages) -> Sweeps {
   claim every ring in 0..ring_count {

@@ -61,3 +61,10 @@ fn judge(goal: Goal, traps: [Trap]) -> Verdict {
 
   :unfinished
 }
+
+// The steps of the level's quick sequence, and the heating of its gentle one.
+pub fn par(level: Level) -> Score {
+  :solved(quick) = play(level, level.quick).verdict else panic("the quick sequence fails")
+  :solved(gentle) = play(level, level.gentle).verdict else panic("the gentle sequence fails")
+  Score { steps: quick.steps, heating: gentle.heating }
+}

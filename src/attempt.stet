@@ -55,7 +55,7 @@ fn judge(goal: Goal, traps: [Trap]) -> Verdict {
   }
 
   for step, trap in traps {
-    if trap.has_lost_any() { return :spilled(step) }
+    if trap.lost() > 0 { return :spilled(step) }
     if goal is :combine(pairs) and trap.pairs() > pairs { return :overshot(step) }
   }
 

@@ -55,7 +55,7 @@ pub fn Level.with_ring(self, voltages: Voltages, ring: Ring, volts: Volts) -> Vo
 pub fn Goal.is_met(self, trap: Trap) -> Bool {
   claim result == (has_everything(trap) and @has_amount(trap))
 
-  not trap.has_lost_any() and match self {
+  trap.lost() == 0 and match self {
     :gather(charge, amount) => trap.swarm(charge).census().on_ring[center] == amount
     :combine(pairs) => trap.pairs() == pairs
   }

@@ -32,9 +32,7 @@ pub fn Trap.swarm(self, charge: Charge) -> read Swarm {
 
 pub fn Trap.pairs(self) -> Size { @positive.census().combined }
 
-pub fn Trap.has_lost_any(self) -> Bool {
-  @positive.census().lost > 0 or @negative.census().lost > 0
-}
+pub fn Trap.lost(self) -> Size { @positive.census().lost + @negative.census().lost }
 
 // How each cloud of this charge would roll if the rings changed to `next`.
 pub fn Trap.sweeps(self, charge: Charge, next: Voltages) -> Sweeps {

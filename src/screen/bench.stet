@@ -1,0 +1,87 @@
+// The page on which a level is played, and its keys.
+import extra/term_ui as ui
+import extra/tui { Key }
+import ../app { App, Edit }
+import ../attempt { Verdict }
+import ../level { Goal }
+import ../sheet { Refusal }
+import ./grid
+import ./look
+
+pub fn show(app: App) {
+  level = app.level()
+  run = app.attempt()
+  ui.row(() => {
+    ui.label("{app.level_index + 1}. {level.title}", style: look.strong, width: :fill)
+    ui.label(describe(level.goal))
+  })
+
+  ui.canvas((edit frame) => grid.draw(edit frame, level, app.sheet(), run))
+  if app.refusal is some(reason) {
+    ui.label(explain(reason), style: look.bad)
+  } else {
+    show_verdict(run.verdict)
+  }
+
+  ui.column(height: :fixed(2), () => ui.text(level.hint))
+  look.show_keys([
+    ("←↑↓→", "move"),
+    ("+ -", "volts"),
+    ("Enter", "add step"),
+    ("x", "remove"),
+    ("u", "undo"),
+    ("r", "redo"),
+    ("c", "clear"),
+  ])
+  look.show_keys([("n", "next"), ("q", "quit")])
+}
+
+fn describe(goal: Goal) -> Text {
+  match goal {
+    :gather(charge, amount) => "Get exactly {amount} {charge.name}s onto ring 5, and lose none"
+    :combine(pairs) => "Combine exactly {pairs} pairs on ring 5, and lose none"
+  }
+}
+
+table explain(reason: Refusal) -> Str {
+  :start_is_fixed => "The start can't be changed. Press Enter to add a step below it."
+  :ring_is_stuck  => "That ring is stuck."
+  :out_of_range   => "A ring goes from -4 to +4 volts."
+}
+
+fn show_verdict(verdict: Verdict) {
+  match verdict {
+    :unfinished => ui.label("Not solved yet.", style: look.muted)
+    :solved(score) => ui.label(
+      "Solved in {score.steps.with_noun("step", "steps")}, with heating {score.heating}.",
+      style: look.good,
+    )
+    :spilled(step) => ui.label("A cloud spills in step {step}.", style: look.bad)
+    :overshot(step) => ui.label("Too many combine in step {step}.", style: look.bad)
+  }
+}
+
+table edit_for(key: Key) -> Edit? {
+  :char('+') or :char('=')            => :nudge(1)
+  :char('-') or :char('_')            => :nudge(-1)
+  :char('0')                          => :ground
+  :enter                              => :add_step
+  :char('x') or :delete or :backspace => :remove_step
+  :char('c')                          => :clear
+  :char('u')                          => :undo
+  :char('r')                          => :redo
+  else                                => none
+}
+
+pub fn press(edit app: App, key: Key) {
+  app.refusal = none
+  if edit_for(key) is some(change) { return app.change(change) }
+  match key {
+    :up | :char('k') => app.move_cursor(-1, 0)
+    :down | :char('j') => app.move_cursor(1, 0)
+    :left | :char('h') => app.move_cursor(0, -1)
+    :right | :char('l') => app.move_cursor(0, 1)
+    :char('n') => app.choose_level(app.level_index + 1)
+    else => {}
+  }
+}

@@ -1,5 +1,6 @@
 // The state of the interface, and what the player can do to it.
 import ./attempt { Attempt }
+import ./landscape { Charge }
 import ./level { Level }
 import ./levels
 import ./sheet { Refusal, Sheet }
@@ -10,6 +11,8 @@ pub type App {
   // There's one for each level.
   pub readonly sheets: List<Sheet>,
   pub readonly level_index: Size = 0,
+  // The charge whose view of the landscape is drawn.
+  pub up: Charge = :positive,
   // Why the last key did nothing.
   pub refusal: Refusal? = none,
 }

@@ -7,6 +7,7 @@ import ../level { Goal }
 import ../sheet { Refusal }
 import ./grid
 import ./look
+import ./profile
 
 pub fn show(app: App) {
   level = app.level()
@@ -16,6 +17,9 @@ pub fn show(app: App) {
     ui.label(describe(level.goal))
   })
 
+  row = app.sheet().row
+  picture = profile.Picture { before: run.traps.get(row - 1), after: run.traps[row], up: app.up }
+  ui.canvas(height: :fixed(profile.rows), (edit frame) => profile.draw(edit frame, picture))
   ui.canvas((edit frame) => grid.draw(edit frame, level, app.sheet(), run))
   if app.refusal is some(reason) {
     ui.label(explain(reason), style: look.bad)
@@ -33,7 +37,7 @@ pub fn show(app: App) {
     ("r", "redo"),
     ("c", "clear"),
   ])
-  look.show_keys([("n", "next"), ("q", "quit")])
+  look.show_keys([("f", "flip"), ("n", "next"), ("q", "quit")])
 }
 
 fn describe(goal: Goal) -> Text {
@@ -81,6 +85,7 @@ pub fn press(edit app: App, key: Key) {
     :down | :char('j') => app.move_cursor(1, 0)
     :left | :char('h') => app.move_cursor(0, -1)
     :right | :char('l') => app.move_cursor(0, 1)
+    :char('f') => app.up = if app.up is :positive { :negative } else { :positive }
     :char('n') => app.choose_level(app.level_index + 1)
     else => {}
   }

@@ -33,6 +33,9 @@ pub table dot(charge: Charge) -> Str {
   :negative => "○"
 }
 
+// A cloud's label, such as "12● ".
+pub fn cloud(charge: Charge, count: Int) -> Text { "{"{count}".pad_start(2)}{dot(charge)} " }
+
 pub fn signed(number: Int) -> Text {
   if number > 0 { "+{number}" } else { "{number}" }
 }

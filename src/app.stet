@@ -11,6 +11,7 @@ pub type App {
   // There's one for each level.
   pub readonly sheets: List<Sheet>,
   pub readonly level_index: Size = 0,
+  pub is_showing_rules: Bool = false,
   // The charge whose view of the landscape is drawn.
   pub up: Charge = :positive,
   // Why the last key did nothing.

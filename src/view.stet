@@ -4,6 +4,7 @@ import extra/tui { Key }
 import ./app { App }
 import ./screen/bench
 import ./screen/look { screen_columns, screen_rows }
+import ./screen/rules
 
 // This runs again after every key or timer, so the state changes only inside a handler.
 pub fn show(edit app: App) {
@@ -20,10 +21,17 @@ pub fn show(edit app: App) {
       )
     }
 
-    ui.column(height: :fill, padding: ((columns - screen_columns) / 2, 0), () => bench.show(app))
+    ui.column(height: :fill, padding: ((columns - screen_columns) / 2, 0), () => {
+      if app.is_showing_rules { rules.show() } else { bench.show(app) }
+    })
   })
 }
 
 fn press(edit app: App, key: Key) {
-  if key is :char('q') { ui.quit() } else { bench.press(edit app, key) }
+  match key {
+    _ if app.is_showing_rules => app.is_showing_rules = false
+    :char('?') => app.is_showing_rules = true
+    :char('q') => ui.quit()
+    else => bench.press(edit app, key)
+  }
 }

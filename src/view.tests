@@ -68,3 +68,24 @@ test "a screen of any size can be drawn" (columns: u8, rows: u8) {
   var player = Player.new((Int(columns), Int(rows)))
   expect player.press(first_solution).contains("Solved") == (columns >= 80 and rows >= 24)
 }
+
+test "the ledger accounts for every particle, and gives each cloud's energy" {
+  // Ring 5 drops by two volts, and the shake spills the two thirds that were on rings 3 and 4.
+  screen = screen_after("{first_solution}-")
+  for line in [
+    "start     12●    0○",
+    "trapped    4     0",
+    "lost       8     0",
+    " 8●      0   spills",
+    " 4●     -2   5",
+  ] {
+    expect screen.contains(line)
+  }
+}
+
+test "the rules fit on the screen, and the key that closes them does nothing else" {
+  screen = screen_after("?")
+  expect screen.contains("Energy = height + heat") and screen.contains("together.")
+  expect screen.contains("Any key") and not screen.contains("…")
+  expect screen_after("?+") == screen_after("")
+}

@@ -6,6 +6,7 @@ import ../attempt { Verdict }
 import ../level { Goal }
 import ../sheet { Refusal }
 import ./grid
+import ./ledger
 import ./look
 import ./profile
 
@@ -19,7 +20,11 @@ pub fn show(app: App) {
 
   row = app.sheet().row
   picture = profile.Picture { before: run.traps.get(row - 1), after: run.traps[row], up: app.up }
-  ui.canvas(height: :fixed(profile.rows), (edit frame) => profile.draw(edit frame, picture))
+  ui.canvas(height: :fixed(profile.rows), (edit frame) => {
+    profile.draw(edit frame, picture)
+    ledger.draw(edit frame, picture.before, picture.after)
+  })
+
   ui.canvas((edit frame) => grid.draw(edit frame, level, app.sheet(), run))
   if app.refusal is some(reason) {
     ui.label(explain(reason), style: look.bad)
@@ -37,7 +42,7 @@ pub fn show(app: App) {
     ("r", "redo"),
     ("c", "clear"),
   ])
-  look.show_keys([("f", "flip"), ("n", "next"), ("q", "quit")])
+  look.show_keys([("f", "flip"), ("n", "next"), ("?", "rules"), ("q", "quit")])
 }
 
 fn describe(goal: Goal) -> Text {

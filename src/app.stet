@@ -1,5 +1,5 @@
 // The state of the interface, and what the player can do to it.
-import ./attempt { Attempt }
+import ./attempt { Attempt, Score }
 import ./landscape { Charge }
 import ./level { Level }
 import ./levels
@@ -7,11 +7,16 @@ import ./sheet { Refusal, Sheet }
 
 pub type Edit = nudge(Int) | ground | add_step | remove_step | clear | undo | redo
 
+pub type Page = menu | bench
+pub type Overlay = rules | quit_question
+
 pub type App {
-  // There's one for each level.
+  // Each level's table, and its fewest steps and least heating, which may be from different tables.
   pub readonly sheets: List<Sheet>,
+  pub readonly bests: List<Score?>,
   pub readonly level_index: Size = 0,
-  pub is_showing_rules: Bool = false,
+  pub page: Page = :menu,
+  pub overlay: Overlay? = none,
   // The charge whose view of the landscape is drawn.
   pub up: Charge = :positive,
   // Why the last key did nothing.
@@ -19,7 +24,10 @@ pub type App {
 }
 
 pub fn App.new() -> App {
-  App { sheets: levels.all.map(level => Sheet.new([level.start])) }
+  App {
+    sheets: levels.all.map(level => Sheet.new([level.start])),
+    bests: List.filled(levels.all.size, none),
+  }
 }
 
 pub fn App.level(self) -> read Level { levels.all[@level_index] }
@@ -28,6 +36,21 @@ pub fn App.level(self) -> read Level { levels.all[@level_index] }
 pub fn App.sheet(self) -> read Sheet { @sheets[@level_index] }
 
 pub fn App.attempt(self) -> Attempt { attempt.play(@level(), @sheet().steps) }
+
+// Whether a level has been solved, solved in its par of steps, and solved with its par of heating.
+pub fn App.stars(self, index: Size) -> [Bool; 3] {
+  best = @bests[index] else return [false; 3]
+  par = levels.pars[index]
+  [true, best.steps <= par.steps, best.heating <= par.heating]
+}
+
+pub fn App.star_count(self) -> Int {
+  var total = 0
+  for index in 0..levels.all.size { total += @stars(index).count(is_earned => is_earned) }
+  total
+}
+
+pub fn App.has_work(self) -> Bool { @sheets.any(sheet => sheet.is_edited()) }
 
 // Goes round from the last level to the first.
 pub fn App.choose_level(edit self, index: Int) { @level_index = index.floor_mod(levels.all.size) }
@@ -40,6 +63,14 @@ pub fn App.move_cursor(edit self, rows: Int, rings: Int) {
 pub fn App.change(edit self, change: Edit) {
   apply(edit @sheets[@level_index], levels.all[@level_index], change) catch reason {
     @refusal = reason
+  }
+
+  if @attempt().verdict is :solved(score) {
+    best = @bests[@level_index] else score
+    @bests[@level_index] = Score {
+      steps: min(best.steps, score.steps),
+      heating: min(best.heating, score.heating),
+    }
   }
 }
 

@@ -1,5 +1,6 @@
 // The levels, in the order that they teach the model. The stored sequences set each level's pars.
 // They're good, but they aren't known to be the best.
+import ./attempt { Score }
 import ./level { Level }
 
 pub const all: List<Level> = [
@@ -245,3 +246,6 @@ pub const all: List<Level> = [
     ],
   },
 ]
+
+// This plays the stored sequences at build time, so a level that they don't solve stops the build.
+pub const pars: List<Score> = all.map(level => attempt.par(level))

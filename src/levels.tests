@@ -1,5 +1,3 @@
-import ./attempt
-
 test "both stored sequences solve their level at their last step, within its wiring" {
   level = all[each(0..all.size)]
   steps = if each(true, false) { level.quick } else { level.gentle }
@@ -23,7 +21,6 @@ test "every level starts unsolved and at rest" {
 }
 
 test "the pars are as they were designed" {
-  expect all.map(level => attempt.par(level).steps) == [1, 1, 1, 1, 1, 1, 1, 2, 1, 2, 2, 2, 4, 3, 6]
-  expect all.map(level => attempt.par(level).heating)
-    == [8, 9, 10, 2, 9, 18, 0, 0, 0, 0, 2, 2, 4, 56, 4]
+  expect pars.map(par => par.steps) == [1, 1, 1, 1, 1, 1, 1, 2, 1, 2, 2, 2, 4, 3, 6]
+  expect pars.map(par => par.heating) == [8, 9, 10, 2, 9, 18, 0, 0, 0, 0, 2, 2, 4, 56, 4]
 }

@@ -4,6 +4,7 @@ import extra/tui { Key }
 import ./app { App }
 import ./screen/bench
 import ./screen/look { screen_columns, screen_rows }
+import ./screen/menu
 import ./screen/rules
 
 // This runs again after every key or timer, so the state changes only inside a handler.
@@ -21,17 +22,36 @@ pub fn show(edit app: App) {
       )
     }
 
-    ui.column(height: :fill, padding: ((columns - screen_columns) / 2, 0), () => {
-      if app.is_showing_rules { rules.show() } else { bench.show(app) }
-    })
+    ui.column(height: :fill, padding: ((columns - screen_columns) / 2, 0), () => show_page(app))
   })
+
+  if app.overlay == :quit_question {
+    ui.dialog("quit", "Quit?", () => {
+      ui.text("Your tables and stars aren't saved.")
+      look.show_keys([("y", "quit"), ("Any other key", "keep playing")])
+    })
+  }
+}
+
+fn show_page(app: App) {
+  if app.overlay == :rules { return rules.show() }
+  match app.page {
+    :menu => menu.show(app)
+    :bench => bench.show(app)
+  }
 }
 
 fn press(edit app: App, key: Key) {
+  if app.overlay.take() is some(closed) {
+    if closed is :quit_question and key is :char('y') { ui.quit() }
+    return
+  }
+
   match key {
-    _ if app.is_showing_rules => app.is_showing_rules = false
-    :char('?') => app.is_showing_rules = true
+    :char('?') => app.overlay = :rules
+    :char('q') if app.has_work() => app.overlay = :quit_question
     :char('q') => ui.quit()
+    _ if app.page is :menu => menu.press(edit app, key)
     else => bench.press(edit app, key)
   }
 }

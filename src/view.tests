@@ -2,6 +2,7 @@
 import extra/tui { Frame }
 
 const up = "\x1b[A"
+const escape = "\x1b"
 const left = "\x1b[D"
 
 // The two steps that the first level's hint describes.
@@ -9,9 +10,10 @@ const first_solution = "-{left}-\rl-"
 
 type Player { app: App, session: ui.Session }
 
+// Returns a player who has opened the first level.
 fn Player.new(size: (Int, Int) = (80, 24)) -> Player {
   var player = Player { app: App.new(), session: ui.Session.new(size) }
-  _ = player.frame()
+  _ = player.press("\r")
   player
 }
 
@@ -88,4 +90,33 @@ test "the rules fit on the screen, and the key that closes them does nothing els
   expect screen.contains("Energy = height + heat") and screen.contains("together.")
   expect screen.contains("Any key") and not screen.contains("…")
   expect screen_after("?+") == screen_after("")
+}
+
+test "the menu lists every level, and opens the chosen one" {
+  expect screen_after(escape).contains("15  Checkerboard")
+    and not screen_after(escape).contains("…")
+  expect screen_after("{escape}jj\r").contains("3. Two into one")
+  expect screen_after("{escape}k\r").contains("15. Checkerboard")
+}
+
+test "the stars for steps and for heating can come from different tables, and are kept" {
+  var player = Player.new()
+  expect player.press("").contains("☆ solve  ☆ 1 step  ☆ heating 8")
+  expect player.press(first_solution).contains("★ solve  ☆ 1 step  ★ heating 8")
+  screen = player.press("c-l+hhh+h+")
+  expect screen.contains("Solved in 1 step, with heating 12.")
+  expect screen.contains("★ solve  ★ 1 step  ★ heating 8")
+  menu_screen = player.press("c{escape}")
+  expect menu_screen.contains("3 of 45 ★")
+  expect menu_screen.contains("★ ★ ★       1   par 1           8   par 8")
+}
+
+test "q asks first if there's work to lose" {
+  var idle = Player.new(), busy = Player.new()
+  _ = idle.press("q")
+  expect idle.session.has_quit()
+  expect busy.press("-q").contains("aren't saved")
+  expect busy.press("q") == screen_after("-") and not busy.session.has_quit()
+  _ = busy.press("qy")
+  expect busy.session.has_quit()
 }

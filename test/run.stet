@@ -29,9 +29,9 @@ fn main() {
   terminal = Exec.stream(child, :input) else panic("it has no terminal")
   var screen = tui.Pane.new(80, 24, 0)
   wait_for(terminal, edit screen, "First carry")
-  terminal.add("-h-\rl-".bytes)
+  terminal.add("\r-h-\rl-".bytes)
   wait_for(terminal, edit screen, "Solved in 2 steps")
-  terminal.add("q".bytes)
+  terminal.add("qy".bytes)
 
   // Read to the end, since it can't end while the terminal's buffer is full.
   while tasks.limit_waits(10s, () => terminal.next()) is not none {}

@@ -4,6 +4,7 @@ import extra/tui { Key }
 import ../app { App, Edit }
 import ../attempt { Verdict }
 import ../level { Goal }
+import ../levels
 import ../sheet { Refusal }
 import ./grid
 import ./ledger
@@ -26,11 +27,7 @@ pub fn show(app: App) {
   })
 
   ui.canvas((edit frame) => grid.draw(edit frame, level, app.sheet(), run))
-  if app.refusal is some(reason) {
-    ui.label(explain(reason), style: look.bad)
-  } else {
-    show_verdict(run.verdict)
-  }
+  show_status(app, run.verdict)
 
   ui.column(height: :fixed(2), () => ui.text(level.hint))
   look.show_keys([
@@ -42,7 +39,7 @@ pub fn show(app: App) {
     ("r", "redo"),
     ("c", "clear"),
   ])
-  look.show_keys([("f", "flip"), ("n", "next"), ("?", "rules"), ("q", "quit")])
+  look.show_keys([("f", "flip"), ("n", "next"), ("Esc", "levels"), ("?", "rules"), ("q", "quit")])
 }
 
 fn describe(goal: Goal) -> Text {
@@ -58,11 +55,29 @@ table explain(reason: Refusal) -> Str {
   :out_of_range   => "A ring goes from -4 to +4 volts."
 }
 
+fn show_status(app: App, verdict: Verdict) {
+  if app.refusal is some(reason) { return ui.label(explain(reason), style: look.bad) }
+  par = levels.pars[app.level_index]
+  stars = app.stars(app.level_index)
+  ui.row(() => {
+    show_verdict(verdict)
+    ui.spacer()
+    for index, task in ["solve", count_steps(par.steps), "heating {par.heating}"] {
+      ui.label(
+        "  {look.star(stars[index])} {task}",
+        style: if stars[index] { look.good } else { look.muted },
+      )
+    }
+  })
+}
+
+fn count_steps(steps: Int) -> Text { steps.with_noun("step", "steps") }
+
 fn show_verdict(verdict: Verdict) {
   match verdict {
     :unfinished => ui.label("Not solved yet.", style: look.muted)
     :solved(score) => ui.label(
-      "Solved in {score.steps.with_noun("step", "steps")}, with heating {score.heating}.",
+      "Solved in {count_steps(score.steps)}, with heating {score.heating}.",
       style: look.good,
     )
     :spilled(step) => ui.label("A cloud spills in step {step}.", style: look.bad)
@@ -92,6 +107,7 @@ pub fn press(edit app: App, key: Key) {
     :right | :char('l') => app.move_cursor(0, 1)
     :char('f') => app.up = if app.up is :positive { :negative } else { :positive }
     :char('n') => app.choose_level(app.level_index + 1)
+    :escape => app.page = :menu
     else => {}
   }
 }

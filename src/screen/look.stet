@@ -36,6 +36,10 @@ pub table dot(charge: Charge) -> Str {
 // A cloud's label, such as "12● ".
 pub fn cloud(charge: Charge, count: Int) -> Text { "{"{count}".pad_start(2)}{dot(charge)} " }
 
+pub fn star(is_earned: Bool) -> Str {
+  if is_earned { "★" } else { "☆" }
+}
+
 pub fn signed(number: Int) -> Text {
   if number > 0 { "+{number}" } else { "{number}" }
 }

@@ -10,11 +10,22 @@ pub type Edit = nudge(Int) | ground | add_step | remove_step | clear | undo | re
 pub type Page = menu | bench
 pub type Overlay = rules | quit_question
 
+// A stored sequence that's on the screen in place of the player's table.
+pub data Stored { kind: StoredKind, sheet: Sheet }
+pub type StoredKind = quick | gentle
+
+// When a table is played, the clouds of each step roll for some beats, and then rest for some.
+pub const rolling_beats = 8
+const resting_beats = 8
+
 pub type App {
   // Each level's table, and its fewest steps and least heating, which may be from different tables.
   pub readonly sheets: List<Sheet>,
   pub readonly bests: List<Score?>,
   pub readonly level_index: Size = 0,
+  pub readonly stored: Stored? = none,
+  // How long the cursor's step has been playing.
+  pub readonly beat: Size? = none,
   pub page: Page = :menu,
   pub overlay: Overlay? = none,
   // The charge whose view of the landscape is drawn.
@@ -33,7 +44,9 @@ pub fn App.new() -> App {
 pub fn App.level(self) -> read Level { levels.all[@level_index] }
 
 // The table that's on the screen.
-pub fn App.sheet(self) -> read Sheet { @sheets[@level_index] }
+pub fn App.sheet(self) -> read Sheet {
+  if @stored is some(shown) { shown.sheet } else { @sheets[@level_index] }
+}
 
 pub fn App.attempt(self) -> Attempt { attempt.play(@level(), @sheet().steps) }
 
@@ -53,14 +66,64 @@ pub fn App.star_count(self) -> Int {
 pub fn App.has_work(self) -> Bool { @sheets.any(sheet => sheet.is_edited()) }
 
 // Goes round from the last level to the first.
-pub fn App.choose_level(edit self, index: Int) { @level_index = index.floor_mod(levels.all.size) }
+pub fn App.choose_level(edit self, index: Int) {
+  claim @sheets == old @sheets
+
+  @level_index = index.floor_mod(levels.all.size)
+  @stored = none
+}
+
+// Goes from the player's table to the quick sequence, then to the gentle one, and then back.
+pub fn App.show_next_stored(edit self) {
+  claim @sheets == old @sheets and @bests == old @bests
+
+  level = @level()
+  @stored = match @stored?.kind {
+    none => Stored { kind: :quick, sheet: Sheet.new(level.quick) }
+    some(:quick) if level.gentle != level.quick => Stored {
+      kind: :gentle,
+      sheet: Sheet.new(level.gentle),
+    }
+    some(_) => none
+  }
+}
+
+pub fn App.go_back(edit self) {
+  if @stored is none { @page = :menu } else { @stored = none }
+}
 
 pub fn App.move_cursor(edit self, rows: Int, rings: Int) {
-  edit sheet = @sheets[@level_index]
-  sheet.go_to(sheet.row + rows, sheet.ring + rings)
+  if edit @stored is some(shown) {
+    shown.sheet.move_cursor(rows, rings)
+  } else {
+    @sheets[@level_index].move_cursor(rows, rings)
+  }
+}
+
+pub fn App.start_playing(edit self) {
+  @move_cursor(-@sheet().row, 0)
+  @beat = rolling_beats  // Nothing rolls at the start.
+}
+
+pub fn App.stop_playing(edit self) { @beat = none }
+
+pub fn App.play_beat(edit self) {
+  beat = @beat else return
+  if beat + 1 < rolling_beats + resting_beats {
+    @beat = beat + 1
+  } else if @sheet().row < @sheet().steps.size {
+    @move_cursor(1, 0)
+    @beat = 0
+  } else {
+    @stop_playing()
+  }
 }
 
 pub fn App.change(edit self, change: Edit) {
+  // A stored sequence can't be edited, and earns no stars.
+  claim if old @stored is not none { identical(self, old self) }
+
+  if @stored is not none { return }
   apply(edit @sheets[@level_index], levels.all[@level_index], change) catch reason {
     @refusal = reason
   }

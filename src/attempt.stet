@@ -16,7 +16,10 @@ pub type Verdict =
 pub data Attempt { traps: List<Trap>, verdict: Verdict }
 
 pub fn play(level: Level, steps: [Voltages]) -> Attempt {
-  claim result.traps.size == steps.size + 1
+  claim result.traps.size == steps.size + 1 and result.traps[0] == level.trap()
+  claim every done, voltages in steps {
+    result.traps[done + 1] == result.traps[done].after(voltages)
+  }
 
   // **Everything adds up,** after every step and for each charge.
   claim every trap in result.traps {
@@ -29,7 +32,11 @@ pub fn play(level: Level, steps: [Voltages]) -> Attempt {
 
   var traps: List<Trap> = [level.trap()]
   for done, voltages in steps {
-    invariant traps.size == done + 1
+    invariant traps.size == done + 1 and traps[0] == level.trap()
+    invariant every earlier in 0..done {
+      traps[earlier + 1] == traps[earlier].after(steps[earlier])
+    }
+
     invariant every trap in traps {
       trap.positive.places.size == level.positive.sum()
         and trap.negative.places.size == level.negative.sum()

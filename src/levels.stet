@@ -195,8 +195,8 @@ pub const all: List<Level> = [
   },
   Level {
     title: "Deep pockets",
-    hint: "Both clouds start in pockets that can't be raised. Only a deeper one will coax them "
-      + "out.",
+    hint: "Both clouds start in pockets that can't be raised. Coax them into deeper ones, or "
+      + "shake them out.",
     start: [-3, 0, 0, 0, 0, 0, 0, 0, 3],
     wiring: [:stuck, :free, :free, :free, :free, :free, :free, :free, :stuck],
     positive: [12, 0, 0, 0, 0, 0, 0, 0, 0],

@@ -27,9 +27,9 @@ pub fn Sheet.voltages(self, level: Level) -> Voltages {
 }
 
 // The cursor stops at the edges of the table.
-pub fn Sheet.go_to(edit self, row: Int, ring: Int) {
-  @row = row.clamp(0, @steps.size)
-  @ring = ring.clamp(0, ring_count - 1)
+pub fn Sheet.move_cursor(edit self, rows: Int, rings: Int) {
+  @row = (@row + rows).clamp(0, @steps.size)
+  @ring = (@ring + rings).clamp(0, ring_count - 1)
 }
 
 // Sets the ring under the cursor.

@@ -18,9 +18,9 @@ test "the start, a stuck ring and a fifth volt are refused" {
   level = titled("The pedestal")
   var sheet = Sheet.new([level.start])
   expect sheet.set(level, 1) fails :ring_is_stuck
-  sheet.go_to(1, 0)
+  sheet.move_cursor(0, -4)
   expect sheet.set(level, each(5, -5)) fails :out_of_range
-  sheet.go_to(0, 0)
+  sheet.move_cursor(-1, 0)
   expect sheet.set(level, 1) fails :start_is_fixed
   expect sheet.remove_step() fails :start_is_fixed
   expect sheet.steps == [level.start] and not sheet.is_edited()
@@ -29,20 +29,20 @@ test "the start, a stuck ring and a fifth volt are refused" {
 test "rings that share a supply change together" {
   level = titled("Looking glass")
   var sheet = Sheet.new([level.start])
-  sheet.go_to(1, 8)
+  sheet.move_cursor(0, 4)
   sheet.set(level, 4)
   expect sheet.steps == [[4, -2, 0, 2, 0, 2, 0, -2, 4]]
 }
 
 type Near = Int where -5 <= it <= 9
-type Edit = go_to(Near, Near) | set(Near) | add_step | remove_step | clear | undo | redo
+type Edit = move_cursor(Near, Near) | set(Near) | add_step | remove_step | clear | undo | redo
 
 test "edits keep to the wiring, and undo and redo retrace them" (choice: u8, edits: List<Edit>) {
   level = levels.all[choice % levels.all.size]
   var sheet = Sheet.new([level.start]), versions: List<List<Voltages>> = [sheet.steps], now = 0
   for each_edit in edits {
     match each_edit {
-      :go_to(row, ring) => sheet.go_to(row, ring)
+      :move_cursor(rows, rings) => sheet.move_cursor(rows, rings)
       :set(volts) => sheet.set(level, volts) catch _ {}
       :add_step => sheet.add_step(level)
       :remove_step => sheet.remove_step() catch _ {}

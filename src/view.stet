@@ -7,6 +7,8 @@ import ./screen/look { screen_columns, screen_rows }
 import ./screen/menu
 import ./screen/rules
 
+const beat_time = 60ms
+
 // This runs again after every key or timer, so the state changes only inside a handler.
 pub fn show(edit app: App) {
   ui.intercept_keys(event => {
@@ -14,6 +16,10 @@ pub fn show(edit app: App) {
     press(edit app, key)
     true
   })
+
+  if app.beat is not none and app.overlay is none and ui.every("beat", beat_time) {
+    app.play_beat()
+  }
 
   ui.with_size((columns, rows) => {
     if columns < screen_columns or rows < screen_rows {

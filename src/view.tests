@@ -1,5 +1,7 @@
 // A Session runs the view with no terminal.
 import extra/tui { Frame }
+import ./landscape { Voltages }
+import ./levels
 
 const up = "\x1b[A"
 const escape = "\x1b"
@@ -119,4 +121,91 @@ test "q asks first if there's work to lose" {
   expect busy.press("q") == screen_after("-") and not busy.session.has_quit()
   _ = busy.press("qy")
   expect busy.session.has_quit()
+}
+
+test "looking at the stored solutions earns nothing, and leaves the player's table alone" {
+  expect screen_after("-s").contains("stored quick solution")
+  expect screen_after("-s").contains("Solved in 1 step, with heating 12.")
+  expect screen_after("-ss").contains("Solved in 2 steps, with heating 8.")
+  expect screen_after("-s+c\rxu") == screen_after("-s")
+  expect screen_after("-sss") == screen_after("-")
+  expect screen_after("-sshj+{escape}") == screen_after("-")
+  expect screen_after("sn") == screen_after("n")
+}
+
+// Returns the keys that fill in a fresh table with these steps.
+fn keys_for(steps: [Voltages]) -> Text {
+  rows = steps.map(voltages => {
+    cells = voltages.map(volts => "0" + (if volts < 0 { "-" } else { "+" }).repeat(volts.abs()))
+    "h".repeat(8) + cells.join("l")
+  })
+
+  rows.join("\r")
+}
+
+test "typing in the stored solutions earns every star" {
+  var player = Player.new()
+  for level in levels.all {
+    for steps in [level.quick, level.gentle] {
+      // The last key clears the message that a stuck ring leaves.
+      screen = player.press("c{keys_for(steps)}h")
+      expect player.app.sheet().steps == steps
+      expect screen.contains("Solved in {steps.size} step") and not screen.contains("…")
+    }
+
+    expect player.press("").contains(level.hint.last_bytes(5))
+    _ = player.press("n")
+  }
+
+  expect player.press(escape).contains("45 of 45 ★")
+}
+
+// Returns the text on the screen after this many beats of playing.
+fn Player.watch(edit self, beats: Int) -> Text {
+  for _ in 0..beats {
+    @session.advance(beat_time)
+    _ = @frame()
+  }
+
+  @frame().text()
+}
+
+test "Space plays the table from its start, and stops on its last step" {
+  var player = Player.new()
+  before = player.press(first_solution)
+  _ = player.press(" ")
+  expect player.app.sheet().row == 0
+  expect player.watch(8).contains("●●●●····") and player.app.sheet().row == 1
+  expect player.watch(8).contains(" 4● · 4● · 4● ")
+  expect player.watch(24) == before and player.app.beat is none
+}
+
+test "a key stops the playing where it is" {
+  var player = Player.new()
+  _ = player.press("{first_solution} ")
+  _ = player.watch(10)
+  stopped = player.press(each(" ", "h", "?"))
+  expect player.watch(40) == stopped and player.app.sheet().row == 1
+}
+
+type Keys = List<u8> where it.size <= 60
+
+test "no keys break the interface, or give a table that the wiring can't" (
+  level: u8,
+  choices: Keys,
+) {
+  keys = "++--0hjkl\r\rxcurfsn? \x1b".char_list()
+  var player = Player.new()
+  player.app.choose_level(level)
+  for choice in choices {
+    _ = player.press("{keys[choice % keys.size]}")
+    _ = player.watch(1)
+    expect player.app.sheet().steps.all(voltages => player.app.level().allows(voltages))
+  }
+}
+
+test "when there are too many clouds to list, the ones that roll are listed" {
+  screen = screen_after("{escape}k\rsj")
+  expect screen.contains("6○      0   2-7") and screen.contains("6●      0   3-8")
+  expect screen.contains("and 2 more") and not screen.contains("6○     -2   9")
 }

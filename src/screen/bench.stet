@@ -1,7 +1,7 @@
 // The page on which a level is played, and its keys.
 import extra/term_ui as ui
 import extra/tui { Key }
-import ../app { App, Edit }
+import ../app { App, Edit, rolling_beats }
 import ../attempt { Verdict }
 import ../level { Goal }
 import ../levels
@@ -20,7 +20,14 @@ pub fn show(app: App) {
   })
 
   row = app.sheet().row
-  picture = profile.Picture { before: run.traps.get(row - 1), after: run.traps[row], up: app.up }
+  percent_rolled = if app.beat is some(beat) { 100 * beat / rolling_beats } else { 100 }
+  picture = profile.Picture {
+    before: run.traps.get(row - 1),
+    after: run.traps[row],
+    up: app.up,
+    percent_rolled,
+  }
+
   ui.canvas(height: :fixed(profile.rows), (edit frame) => {
     profile.draw(edit frame, picture)
     ledger.draw(edit frame, picture.before, picture.after)
@@ -29,7 +36,7 @@ pub fn show(app: App) {
   ui.canvas((edit frame) => grid.draw(edit frame, level, app.sheet(), run))
   show_status(app, run.verdict)
 
-  ui.column(height: :fixed(2), () => ui.text(level.hint))
+  ui.column(height: :fixed(2), () => ui.text(advice(app)))
   look.show_keys([
     ("←↑↓→", "move"),
     ("+ -", "volts"),
@@ -39,7 +46,15 @@ pub fn show(app: App) {
     ("r", "redo"),
     ("c", "clear"),
   ])
-  look.show_keys([("f", "flip"), ("n", "next"), ("Esc", "levels"), ("?", "rules"), ("q", "quit")])
+  look.show_keys([
+    ("Space", "play"),
+    ("f", "flip"),
+    ("s", "solutions"),
+    ("n", "next"),
+    ("Esc", "levels"),
+    ("?", "rules"),
+    ("q", "quit"),
+  ])
 }
 
 fn describe(goal: Goal) -> Text {
@@ -47,6 +62,11 @@ fn describe(goal: Goal) -> Text {
     :gather(charge, amount) => "Get exactly {amount} {charge.name}s onto ring 5, and lose none"
     :combine(pairs) => "Combine exactly {pairs} pairs on ring 5, and lose none"
   }
+}
+
+fn advice(app: App) -> Text {
+  stored = app.stored else return app.level().hint
+  "This is the stored {stored.kind.name} solution, which can't be edited. Press Esc to go back to your own table."
 }
 
 table explain(reason: Refusal) -> Str {
@@ -98,6 +118,8 @@ table edit_for(key: Key) -> Edit? {
 }
 
 pub fn press(edit app: App, key: Key) {
+  was_playing = app.beat is not none
+  app.stop_playing()
   app.refusal = none
   if edit_for(key) is some(change) { return app.change(change) }
   match key {
@@ -105,9 +127,11 @@ pub fn press(edit app: App, key: Key) {
     :down | :char('j') => app.move_cursor(1, 0)
     :left | :char('h') => app.move_cursor(0, -1)
     :right | :char('l') => app.move_cursor(0, 1)
+    :char(' ') if not was_playing => app.start_playing()
     :char('f') => app.up = if app.up is :positive { :negative } else { :positive }
     :char('n') => app.choose_level(app.level_index + 1)
-    :escape => app.page = :menu
+    :char('s') => app.show_next_stored()
+    :escape => app.go_back()
     else => {}
   }
 }

@@ -33,7 +33,7 @@ fn draw_counts(edit frame: Frame, trap: Trap, charge: Charge) {
 // Particles that rolled together in one step.
 data Roll { charge: Charge, sweep: Sweep, count: Int }
 
-// Those that spilled come first, since there may not be room for all.
+// There may not be room for all, so those that spilled come first, and those that stayed put last.
 fn rolls(before: Trap, after: Trap) -> List<Roll> {
   var found = List<Roll>()
   for charge in Charge.all {
@@ -49,7 +49,9 @@ fn rolls(before: Trap, after: Trap) -> List<Roll> {
     }
   }
 
-  found.sorted_by(roll => (roll.sweep.exit is none, roll.sweep.first))
+  found.sorted_by(
+    roll => (roll.sweep.exit is none, roll.sweep.first == roll.sweep.last, roll.sweep.first)
+  )
 }
 
 fn draw_rolls(edit frame: Frame, all: [Roll]) {

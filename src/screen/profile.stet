@@ -10,7 +10,8 @@ const top = max_volts + 1
 pub const rows = 2 * top + 1
 
 // `before` is none at the start. `up` is the charge whose hills point up the screen.
-pub data Picture { before: Trap?, after: Trap, up: Charge }
+// While the clouds are still rolling, `percent_rolled` is below 100.
+pub data Picture { before: Trap?, after: Trap, up: Charge, percent_rolled: Int = 100 }
 
 pub fn draw(edit frame: Frame, picture: Picture) {
   for volts in -max_volts..=max_volts {
@@ -26,6 +27,11 @@ pub fn draw(edit frame: Frame, picture: Picture) {
   }
 
   picture.draw_landscape(edit frame)
+  if picture.before is some(before) and picture.percent_rolled < 100 {
+    for charge in Charge.all { picture.draw_rolling(edit frame, before, charge) }
+    return
+  }
+
   for charge in Charge.all { picture.draw_clouds(edit frame, charge) }
   if picture.before is some(before) {
     picture.draw_pairs(edit frame, before)
@@ -80,6 +86,26 @@ fn Picture.draw_sweeps(self, edit frame: Frame, before: Trap, charge: Charge) {
     width = ring_column(last) + label_columns - ring_column(first)
     frame.put(ring_column(first), @cloud_row(charge, sweep.energy), "·".repeat(width), Style {
       color: look.color(charge),
+    })
+  }
+}
+
+// Draws each particle on its way along its cloud's dotted line.
+fn Picture.draw_rolling(self, edit frame: Frame, before: Trap, charge: Charge) {
+  sweeps = before.sweeps(charge, @after.voltages)
+  for index, place in before.swarm(charge).places {
+    :trapped(from) = place else continue
+    to = match @after.swarm(charge).places[index] {
+      :trapped(ring) => ring
+      :combined => center
+      :lost(side) => end_ring(side)
+    }
+
+    travelled = (ring_column(to) - ring_column(from)) * @percent_rolled / 100
+    column = ring_column(from) + travelled + index % label_columns
+    frame.put(column, @cloud_row(charge, sweeps[from].energy), look.dot(charge), Style {
+      color: look.color(charge),
+      bold: true,
     })
   }
 }

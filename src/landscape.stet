@@ -48,17 +48,27 @@ pub spec fn can_leave(
   energy >= 0 and is_clear(voltages, charge, energy, from, if by_side is :left { 0 } else { 8 })
 }
 
+// The sweep has just the rings that this energy can get to, and an exit if there's a way out.
+pub spec fn is_sweep(
+  rolled: Sweep,
+  voltages: Voltages,
+  charge: Charge,
+  from: Ring,
+  energy: Int,
+) -> Bool {
+  rolled.energy == energy
+    and every ring in 0..ring_count {
+      rolled.covers(ring) == is_clear(voltages, charge, energy, from, ring)
+    }
+    and match rolled.exit {
+      some(side) => can_leave(voltages, charge, energy, from, side)
+      none => every side: Side { not can_leave(voltages, charge, energy, from, side) }
+    }
+}
+
 // Rolls a cloud both ways from its ring, until it meets a hill that's higher than its energy.
 pub fn sweep(voltages: Voltages, charge: Charge, from: Ring, heat: Size) -> Sweep {
-  claim result.energy == height(voltages, charge, from) + heat
-  claim every ring in 0..ring_count {
-    result.covers(ring) == is_clear(voltages, charge, result.energy, from, ring)
-  }
-
-  claim match result.exit {
-    some(side) => can_leave(voltages, charge, result.energy, from, side)
-    none => every side: Side { not can_leave(voltages, charge, result.energy, from, side) }
-  }
+  claim is_sweep(result, voltages, charge, from, height(voltages, charge, from) + heat)
 
   energy = height(voltages, charge, from) + heat
   var first: Ring = from, last: Ring = from

@@ -1,8 +1,7 @@
 // A plain version of the model, written from its description for the player. It counts clouds where
 // the real code follows particles, and calls none of that code.
-import arrays
 import ./landscape { Charge, Voltages }
-import ./trap { Trap }
+import ./trap { Counts, Trap }
 
 data Cloud { ring: Int, sign: Int, count: Int, heat: Int }
 
@@ -95,7 +94,7 @@ fn expect_same(real: Trap, model: Model) {
   }
 }
 
-type Few = u8 where it <= 7
+type Few = Counts where it.all(count => count <= 7)
 type Low = Int where -2 <= it <= 2
 
 // Most landscapes spill everything at once, so these have a wall for each charge at both ends.
@@ -103,12 +102,8 @@ fn walled(middle: [Low; 5]) -> Voltages {
   [-4, 4, middle[0], middle[1], middle[2], middle[3], middle[4], 4, -4]
 }
 
-fn compare(start: Voltages, positive: [Few; 9], negative: [Few; 9], steps: [Voltages]) {
-  var real = Trap.new(
-    start,
-    arrays.map(positive, count => u8(count)),
-    arrays.map(negative, count => u8(count)),
-  )
+fn compare(start: Voltages, positive: Few, negative: Few, steps: [Voltages]) {
+  var real = Trap.new(start, positive, negative)
   var model = Model { voltages: start, clouds: [] }
   for ring in 0..9 {
     model.clouds.push(Cloud { ring, sign: 1, count: positive[ring], heat: 0 })
@@ -124,17 +119,13 @@ fn compare(start: Voltages, positive: [Few; 9], negative: [Few; 9], steps: [Volt
 
 test "the trap agrees with the plain model" (
   start: Voltages,
-  positive: [Few; 9],
-  negative: [Few; 9],
+  positive: Few,
+  negative: Few,
   steps: List<Voltages>,
 ) {
   compare(start, positive, negative, [start] + steps)
 }
 
-test "it agrees between high walls too" (
-  positive: [Few; 9],
-  negative: [Few; 9],
-  steps: List<[Low; 5]>,
-) {
+test "it agrees between high walls too" (positive: Few, negative: Few, steps: List<[Low; 5]>) {
   compare(walled([0; 5]), positive, negative, steps.map(walled))
 }

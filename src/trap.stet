@@ -1,6 +1,7 @@
 // The trap, and what one step does to it.
-import arrays
-import ./landscape { Charge, Ring, Voltages, can_leave, center, height, is_clear, ring_count }
+import ./landscape {
+  Charge, Ring, Voltages, can_leave, center, height, is_clear, is_sweep, ring_count,
+}
 import ./swarm { Place, Swarm, Sweeps }
 
 // How many particles start on each ring.
@@ -37,17 +38,21 @@ pub fn Trap.lost(self) -> Size { @positive.census().lost + @negative.census().lo
 // How each cloud of this charge would roll if the rings changed to `next`.
 pub fn Trap.sweeps(self, charge: Charge, next: Voltages) -> Sweeps {
   claim every ring in 0..ring_count {
-    result[ring] == landscape.sweep(
-      next,
-      charge,
-      ring,
-      @swarm(charge).heat[ring] + landscape.shake(@voltages, next),
-    )
+    is_sweep(result[ring], next, charge, ring, @energy(charge, ring, next))
   }
 
   shake = landscape.shake(@voltages, next)
   heat = @swarm(charge).heat
-  arrays.filled_by(ring => landscape.sweep(next, charge, ring, heat[ring] + shake))
+  var sweeps = [landscape.sweep(next, charge, 0, heat[0] + shake); ring_count]
+  for ring in 1..ring_count {
+    invariant every done in 0..ring {
+      is_sweep(sweeps[done], next, charge, done, @energy(charge, done, next))
+    }
+
+    sweeps[ring] = landscape.sweep(next, charge, ring, heat[ring] + shake)
+  }
+
+  sweeps
 }
 
 // The energy that the screen explains: the height of a cloud's ring, its heat and the shake.
@@ -144,7 +149,10 @@ proof fn sweeps_keep_the_rule(
   sweeps: Sweeps,
   after: Swarm,
 ) {
-  require sweeps == trap.sweeps(charge, next)
+  require every ring in 0..ring_count {
+    is_sweep(sweeps[ring], next, charge, ring, trap.energy(charge, ring, next))
+  }
+
   require after.places.size == trap.swarm(charge).places.size
   require every index, place in trap.swarm(charge).places {
     follows(sweeps, place, after.places[index])

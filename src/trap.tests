@@ -58,19 +58,15 @@ test "clouds that are on their way out don't combine" {
   expect trap.positive.census().lost == 6 and trap.negative.census().lost == 6
 }
 
-type Few = u8 where it <= 7
+type Few = Counts where it.all(count => count <= 7)
 
 test "once the clouds have settled, waiting never spills or heats them" (
   start: Voltages,
   next: Voltages,
-  positive: [Few; 9],
-  negative: [Few; 9],
+  positive: Few,
+  negative: Few,
 ) {
-  settled = Trap.new(
-    start,
-    arrays.map(positive, count => u8(count)),
-    arrays.map(negative, count => u8(count)),
-  ).after(if each(true, false) { start } else { next })
+  settled = Trap.new(start, positive, negative).after(if each(true, false) { start } else { next })
   waited = settled.after(settled.voltages)
   expect waited.lost() == settled.lost() and waited.heating == settled.heating
 }

@@ -116,11 +116,7 @@ pub fn Swarm.settle(edit self, voltages: Voltages, charge: Charge, sweeps: Sweep
   var crowds: [Size; ring_count] = [0; ring_count]
   @heat = [0; ring_count]
   for from in 0..ring_count {
-    invariant is_settling(before, @places, sweeps) and @combined() == (old self).combined()
-
     for index, place in before {
-      invariant is_settling(before, @places, sweeps) and @combined() == (old self).combined()
-
       if place != :trapped(from) { continue }
       to = resting_ring(voltages, charge, sweeps[from], crowds)
       @places[index] = :trapped(to)

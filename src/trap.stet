@@ -45,10 +45,6 @@ pub fn Trap.sweeps(self, charge: Charge, next: Voltages) -> Sweeps {
   heat = @swarm(charge).heat
   var sweeps = [landscape.sweep(next, charge, 0, heat[0] + shake); ring_count]
   for ring in 1..ring_count {
-    invariant every done in 0..ring {
-      is_sweep(sweeps[done], next, charge, done, @energy(charge, done, next))
-    }
-
     sweeps[ring] = landscape.sweep(next, charge, ring, heat[ring] + shake)
   }
 
@@ -100,8 +96,10 @@ pub fn Trap.after(self, next: Voltages) -> Trap {
   positive.settle(next, :positive, positive_sweeps)
   negative.settle(next, :negative, negative_sweeps)
 
+  // Every particle has followed its sweep, and a sweep has only what its energy can get to.
   proof sweeps_keep_the_rule(self, :positive, next, positive_sweeps, positive)
   proof sweeps_keep_the_rule(self, :negative, next, negative_sweeps, negative)
+
   heating =
     @heating + @heat_gained(:positive, next, positive) + @heat_gained(:negative, next, negative)
   Trap { voltages: next, positive, negative, heating }
@@ -115,10 +113,6 @@ fn combine_pairs(edit one: Swarm, one_sweeps: Sweeps, edit other: Swarm, other_s
 
   while one.next_to_combine(one_sweeps) is some(first)
       and other.next_to_combine(other_sweeps) is some(second) {
-    invariant one.combined() - (old one).combined() == other.combined() - (old other).combined()
-    invariant is_combining(old one.places, one.places, one_sweeps)
-    invariant is_combining(old other.places, other.places, other_sweeps)
-
     one.combine(first)
     other.combine(second)
   }

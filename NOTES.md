@@ -16,3 +16,15 @@
 5. I'm told that a level is solved exactly when my table meets its goal.
 6. I never lose my table by accident: every edit can be undone, and looking at a stored sequence or
    at another level leaves it alone.
+
+## Other rules that a player would notice
+The game's `?` page (src/screen/rules.stet) gives the model. Besides that:
+- A goal's amount is exact, and losing any particle spoils the run. Spare ones have to stay trapped.
+- A run is scored at the first step that meets the goal. Later steps are shown, but don't count.
+- A ring goes from -4 to +4 volts. A table may have any number of steps.
+- Editing a step leaves the later ones as they are, and a new step copies the one above it.
+- A cloud that could leave by either end is shown leaving by the left.
+- Stars are earned as soon as your table solves the level, and stay when you change it. A stored
+  solution earns none until you type it in. A level whose two solutions are the same shows one.
+- `q` asks first if any table has been edited. Ctrl-C doesn't ask.
+- `=` and `_` work as `+` and `-`, and Delete and Backspace as `x`.

@@ -21,6 +21,11 @@ pub fn play(level: Level, steps: [Voltages]) -> Attempt {
     result.traps[done + 1] == result.traps[done].after(voltages)
   }
 
+  // **A run starts as its level says:** with its voltages, and cold clouds on their own rings.
+  claim result.traps[0].voltages == level.start and result.traps[0].heating == 0
+  claim result.traps[0].positive.is_start(level.positive)
+  claim result.traps[0].negative.is_start(level.negative)
+
   // **Everything adds up,** after every step and for each charge.
   claim every trap in result.traps {
     adds_up(trap.positive.census(), level.positive.sum())

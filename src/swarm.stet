@@ -19,16 +19,27 @@ pub type Swarm {
 // Returns cold clouds of these sizes.
 pub fn Swarm.new(counts: [u8; ring_count]) -> Swarm {
   claim result.places.size == counts.sum()
-  claim every place in result.places { place is :trapped(_) }
+  claim result.is_start(counts)
 
   var places = List<Place>()
   for ring in 0..ring_count {
     invariant places.size == counts[..ring].sum()
+    invariant every other in 0..ring_count {
+      places.count(place => place == :trapped(other))
+        == if other < ring { counts[other] } else { 0 }
+    }
 
     places.grow_by(counts[ring], :trapped(ring))
   }
 
   Swarm { places, heat: [0; ring_count] }
+}
+
+// Every particle is trapped, and each ring has a cold cloud of the given size.
+pub spec fn Swarm.is_start(self, counts: [u8; ring_count]) -> Bool {
+  every place in @places { place is :trapped(_) } and every ring in 0..ring_count {
+    @places.count(place => place == :trapped(ring)) == counts[ring] and @heat[ring] == 0
+  }
 }
 
 pub spec fn Swarm.combined(self) -> Int { @places.count(place => place is :combined) }

@@ -20,6 +20,8 @@ pub type Trap {
 pub fn Trap.new(voltages: Voltages, positive: Counts, negative: Counts) -> Trap {
   claim result.positive.places.size == positive.sum()
   claim result.negative.places.size == negative.sum()
+  claim result.positive.is_start(positive) and result.negative.is_start(negative)
+  claim result.voltages == voltages and result.heating == 0
 
   Trap { voltages, positive: Swarm.new(positive), negative: Swarm.new(negative) }
 }

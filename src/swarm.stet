@@ -117,22 +117,68 @@ spec fn is_settling(before: [Place], after: [Place], sweeps: Sweeps) -> Bool {
   }
 }
 
+// No ring of the sweep is lower than this one.
+pub spec fn is_lowest(voltages: Voltages, charge: Charge, sweep: Sweep, ring: Ring) -> Bool {
+  every other in 0..ring_count {
+    if sweep.covers(other) {
+      height(voltages, charge, ring) <= height(voltages, charge, other)
+    }
+  }
+}
+
 // Brings each trapped particle to rest, taking the clouds from left to right.
 pub fn Swarm.settle(edit self, voltages: Voltages, charge: Charge, sweeps: Sweeps) {
   require every ring in 0..ring_count { sweeps[ring].covers(ring) }
   claim is_settling(old @places, @places, sweeps)
   claim @combined() == (old self).combined()
+  claim every index, place in old @places {
+    if place is :trapped(from) and @places[index] is :trapped(to) {
+      is_lowest(voltages, charge, sweeps[from], to)
+        and @heat[to] >= sweeps[from].energy - height(voltages, charge, to) - cooling
+    }
+  }
+
+  claim every to in 0..ring_count {
+    @heat[to] == 0 or any index, place in old @places {
+      place is :trapped(from)
+        and @places[index] == :trapped(to)
+        and @heat[to] == sweeps[from].energy - height(voltages, charge, to) - cooling
+    }
+  }
 
   before = @places
   var crowds: [Size; ring_count] = [0; ring_count]
   @heat = [0; ring_count]
+
+  // For each ring, the particle that has brought it the most heat so far.
+  spec var hottest: [Size; ring_count] = [0; ring_count]
   for from in 0..ring_count {
+    invariant every ring in 0..ring_count {
+      @heat[ring] == 0
+        or (hottest[ring] < before.size
+          and before[hottest[ring]] is :trapped(source)
+          and source < from
+          and @places[hottest[ring]] == :trapped(ring)
+          and @heat[ring] == sweeps[source].energy - height(voltages, charge, ring) - cooling)
+    }
+
     for index, place in before {
+      invariant every ring in 0..ring_count {
+        @heat[ring] == 0
+          or (hottest[ring] < before.size
+            and before[hottest[ring]] is :trapped(source)
+            and (source < from or (source == from and hottest[ring] < index))
+            and @places[hottest[ring]] == :trapped(ring)
+            and @heat[ring] == sweeps[source].energy - height(voltages, charge, ring) - cooling)
+      }
+
       if place != :trapped(from) { continue }
       to = resting_ring(voltages, charge, sweeps[from], crowds)
       @places[index] = :trapped(to)
       crowds[to] += 1
-      @heat[to] = max(@heat[to], sweeps[from].energy - height(voltages, charge, to) - cooling)
+      heat = sweeps[from].energy - height(voltages, charge, to) - cooling
+      spec hottest[to] = if heat > @heat[to] { index } else { hottest[to] }
+      @heat[to] = max(@heat[to], heat)
     }
   }
 }
@@ -146,12 +192,7 @@ fn resting_ring(
   crowds: [Size; ring_count],
 ) -> Ring {
   require sweep.first <= sweep.last
-  claim sweep.covers(result)
-  claim every ring in 0..ring_count {
-    if sweep.covers(ring) {
-      height(voltages, charge, result) <= height(voltages, charge, ring)
-    }
-  }
+  claim sweep.covers(result) and is_lowest(voltages, charge, sweep, result)
 
   var best = sweep.first
   for ring in sweep.first..=sweep.last {

@@ -78,6 +78,45 @@ spec fn Trap.can_become(self, charge: Charge, next: Voltages, after: Swarm) -> B
     and every index, place in before { @can_go(charge, next, place, after.places[index]) }
 }
 
+// No particle has come to rest above a lower ring that it could get to.
+spec fn Trap.rests_lowest(self, charge: Charge, next: Voltages, after: Swarm) -> Bool {
+  every index, place in @swarm(charge).places {
+    if place is :trapped(from) and after.places.get(index) is some(:trapped(to)) {
+      every ring in 0..ring_count {
+        if is_clear(next, charge, @energy(charge, from, next), from, ring) {
+          height(next, charge, to) <= height(next, charge, ring)
+        }
+      }
+    }
+  }
+}
+
+// The heat that a particle brings to the ring that it settles on: what's left of its energy, less
+// the 1 that it sheds.
+spec fn Trap.heat_brought(self, charge: Charge, next: Voltages, from: Ring, to: Ring) -> Int {
+  @energy(charge, from, next) - height(next, charge, to) - 1
+}
+
+// Each cloud is at least as hot as every part of it.
+spec fn Trap.keeps_heat(self, charge: Charge, next: Voltages, after: Swarm) -> Bool {
+  every index, place in @swarm(charge).places {
+    if place is :trapped(from) and after.places.get(index) is some(:trapped(to)) {
+      after.heat[to] >= @heat_brought(charge, next, from, to)
+    }
+  }
+}
+
+// Each ring is cold, or has just the heat that one of its particles brought.
+spec fn Trap.explains_heat(self, charge: Charge, next: Voltages, after: Swarm) -> Bool {
+  every to in 0..ring_count {
+    after.heat[to] == 0 or any index, place in @swarm(charge).places {
+      place is :trapped(from)
+        and after.places.get(index) == some(:trapped(to))
+        and after.heat[to] == @heat_brought(charge, next, from, to)
+    }
+  }
+}
+
 // Returns the trap after the rings have changed to `next`, and the clouds have come to rest.
 pub fn Trap.after(self, next: Voltages) -> Trap {
   // **Nothing appears or vanishes.**
@@ -88,6 +127,16 @@ pub fn Trap.after(self, next: Voltages) -> Trap {
   claim @can_become(:positive, next, result.positive)
   claim @can_become(:negative, next, result.negative)
   claim result.voltages == next
+
+  // **No cloud stays on a slope.**
+  claim @rests_lowest(:positive, next, result.positive)
+  claim @rests_lowest(:negative, next, result.negative)
+
+  // **A cloud is as hot as its hottest part,** so no heat comes from nowhere.
+  claim @keeps_heat(:positive, next, result.positive)
+  claim @keeps_heat(:negative, next, result.negative)
+  claim @explains_heat(:positive, next, result.positive)
+  claim @explains_heat(:negative, next, result.negative)
 
   positive_sweeps = @sweeps(:positive, next)
   negative_sweeps = @sweeps(:negative, next)

@@ -93,6 +93,12 @@ pub fn Swarm.next_to_combine(self, sweeps: Sweeps) -> Size? {
     index < @places.size and @places[index] is :trapped(ring) and sweeps[ring].covers(center)
   }
 
+  claim every place in @places {
+    if place is :trapped(ring) and sweeps[ring].covers(center) {
+      result is some(index) and @places[index] is :trapped(leftmost) and leftmost <= ring
+    }
+  }
+
   for ring in 0..ring_count {
     if sweeps[ring].covers(center) and @places.find(:trapped(ring)) is some(index) { return index }
   }

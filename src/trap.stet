@@ -78,6 +78,31 @@ spec fn Trap.can_become(self, charge: Charge, next: Voltages, after: Swarm) -> B
     and every index, place in before { @can_go(charge, next, place, after.places[index]) }
 }
 
+// How many particles of this charge have the energy to get to the center, and no way out.
+spec fn Trap.at_center(self, charge: Charge, next: Voltages) -> Int {
+  @swarm(charge).places.count(place => @can_meet(charge, next, place))
+}
+
+spec fn Trap.can_meet(self, charge: Charge, next: Voltages, place: Place) -> Bool {
+  place is :trapped(_) and @can_go(charge, next, place, :combined)
+}
+
+// No particle has combined in place of one from further left.
+spec fn Trap.combines_leftmost(self, charge: Charge, next: Voltages, after: Swarm) -> Bool {
+  before = @swarm(charge).places
+  every one, place in before {
+    every other, rival in before {
+      if place is :trapped(ring)
+          and after.places.get(one) == some(:combined)
+          and rival is :trapped(left)
+          and left < ring
+          and @can_meet(charge, next, rival) {
+        after.places.get(other) == some(:combined)
+      }
+    }
+  }
+}
+
 // No particle has come to rest above a lower ring that it could get to.
 spec fn Trap.rests_lowest(self, charge: Charge, next: Voltages, after: Swarm) -> Bool {
   every index, place in @swarm(charge).places {
@@ -128,6 +153,12 @@ pub fn Trap.after(self, next: Voltages) -> Trap {
   claim @can_become(:negative, next, result.negative)
   claim result.voltages == next
 
+  // **All that can combine do,** leftmost clouds first.
+  claim result.positive.combined() - @positive.combined()
+    == min(@at_center(:positive, next), @at_center(:negative, next))
+  claim @combines_leftmost(:positive, next, result.positive)
+  claim @combines_leftmost(:negative, next, result.negative)
+
   // **No cloud stays on a slope.**
   claim @rests_lowest(:positive, next, result.positive)
   claim @rests_lowest(:negative, next, result.negative)
@@ -143,6 +174,8 @@ pub fn Trap.after(self, next: Voltages) -> Trap {
   var positive = @positive, negative = @negative
   positive.spill(positive_sweeps)
   negative.spill(negative_sweeps)
+  proof held_ones_cross(self, :positive, next, positive_sweeps, positive.places)
+  proof held_ones_cross(self, :negative, next, negative_sweeps, negative.places)
   combine_pairs(edit positive, positive_sweeps, edit negative, negative_sweeps)
   positive.settle(next, :positive, positive_sweeps)
   negative.settle(next, :negative, negative_sweeps)
@@ -161,19 +194,68 @@ fn combine_pairs(edit one: Swarm, one_sweeps: Sweeps, edit other: Swarm, other_s
   claim one.combined() - (old one).combined() == other.combined() - (old other).combined()
   claim is_combining(old one.places, one.places, one_sweeps)
   claim is_combining(old other.places, other.places, other_sweeps)
+  claim one.combined() - (old one).combined()
+    == min(crossing(old one.places, one_sweeps), crossing(old other.places, other_sweeps))
 
   while one.next_to_combine(one_sweeps) is some(first)
       and other.next_to_combine(other_sweeps) is some(second) {
+    invariant one.combined() + crossing(one.places, one_sweeps)
+      == (old one).combined() + crossing(old one.places, one_sweeps)
+    invariant other.combined() + crossing(other.places, other_sweeps)
+      == (old other).combined() + crossing(old other.places, other_sweeps)
+
     one.combine(first)
     other.combine(second)
   }
 }
 
-// The only particles that have changed rolled over the center, and have combined.
+spec fn crosses(place: Place, sweeps: Sweeps) -> Bool {
+  place is :trapped(ring) and sweeps[ring].covers(center)
+}
+
+spec fn crossing(places: [Place], sweeps: Sweeps) -> Int {
+  places.count(place => crosses(place, sweeps))
+}
+
+proof fn held_ones_cross(
+  trap: Trap,
+  charge: Charge,
+  next: Voltages,
+  sweeps: Sweeps,
+  held: [Place],
+) {
+  require every ring in 0..ring_count {
+    is_sweep(sweeps[ring], next, charge, ring, trap.energy(charge, ring, next))
+  }
+
+  require held.size == trap.swarm(charge).places.size
+  require every index, place in trap.swarm(charge).places {
+    held[index]
+      == if place is :trapped(ring) and sweeps[ring].exit is some(side) {
+        :lost(side)
+      } else {
+        place
+      }
+  }
+
+  claim every index, place in trap.swarm(charge).places {
+    crosses(held[index], sweeps) == trap.can_meet(charge, next, place)
+  }
+
+  claim crossing(held, sweeps) == trap.at_center(charge, next)
+}
+
+// The only particles that have changed rolled over the center, and have combined. So have all that
+// rolled over it from further left.
 spec fn is_combining(before: [Place], after: [Place], sweeps: Sweeps) -> Bool {
   after.size == before.size and every index, place in before {
     after[index] == place
-      or (after[index] is :combined and place is :trapped(ring) and sweeps[ring].covers(center))
+      or (after[index] is :combined
+        and place is :trapped(ring)
+        and sweeps[ring].covers(center)
+        and every rival in after {
+          if rival is :trapped(left) and left < ring { not sweeps[left].covers(center) }
+        })
   }
 }
 

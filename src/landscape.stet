@@ -49,6 +49,7 @@ pub spec fn can_leave(
 }
 
 // The sweep has just the rings that this energy can get to, and an exit if there's a way out.
+// If there are two, it's the left one.
 pub spec fn is_sweep(
   rolled: Sweep,
   voltages: Voltages,
@@ -61,7 +62,9 @@ pub spec fn is_sweep(
       rolled.covers(ring) == is_clear(voltages, charge, energy, from, ring)
     }
     and match rolled.exit {
-      some(side) => can_leave(voltages, charge, energy, from, side)
+      some(:left) => can_leave(voltages, charge, energy, from, :left)
+      some(:right) => can_leave(voltages, charge, energy, from, :right)
+        and not can_leave(voltages, charge, energy, from, :left)
       none => every side: Side { not can_leave(voltages, charge, energy, from, side) }
     }
 }

@@ -59,7 +59,7 @@ spec fn Trap.energy(self, charge: Charge, ring: Ring, next: Voltages) -> Int {
 }
 
 // Whether a particle has the energy for every hill between two places. One that has combined or is
-// lost stays so, and one that has a way out takes it.
+// lost stays so, and one that has a way out takes it, to the left if it has two.
 spec fn Trap.can_go(self, charge: Charge, next: Voltages, before: Place, after: Place) -> Bool {
   :trapped(from) = before else return after == before
   energy = @energy(charge, from, next)
@@ -68,7 +68,9 @@ spec fn Trap.can_go(self, charge: Charge, next: Voltages, before: Place, after: 
   match after {
     :trapped(to) => is_held and is_clear(next, charge, energy, from, to)
     :combined => is_held and is_clear(next, charge, energy, from, center)
-    :lost(side) => can_leave(next, charge, energy, from, side)
+    :lost(:left) => can_leave(next, charge, energy, from, :left)
+    :lost(:right) => can_leave(next, charge, energy, from, :right)
+      and not can_leave(next, charge, energy, from, :left)
   }
 }
 
@@ -142,6 +144,31 @@ spec fn Trap.explains_heat(self, charge: Charge, next: Voltages, after: Swarm) -
   }
 }
 
+// What a step adds to the heating for one particle: the shake, and each volt that it falls.
+spec fn Trap.cost(self, charge: Charge, next: Voltages, before: Place, after: Place) -> Int {
+  :trapped(from) = before else return 0
+  shake = landscape.shake(@voltages, next)
+  to = match after {
+    :trapped(ring) => ring
+    :combined => center
+    :lost(_) => return shake
+  }
+
+  shake + max(height(next, charge, from) - height(next, charge, to), 0)
+}
+
+spec fn Trap.total_cost(self, charge: Charge, next: Voltages, after: Swarm, count: Int) -> Int {
+  before = @swarm(charge).places
+  range_list(0, count).sum(
+    index => @cost(
+      charge,
+      next,
+      before.get(index) else :combined,
+      after.places.get(index) else :combined,
+    )
+  )
+}
+
 // Returns the trap after the rings have changed to `next`, and the clouds have come to rest.
 pub fn Trap.after(self, next: Voltages) -> Trap {
   // **Nothing appears or vanishes.**
@@ -168,6 +195,12 @@ pub fn Trap.after(self, next: Voltages) -> Trap {
   claim @keeps_heat(:negative, next, result.negative)
   claim @explains_heat(:positive, next, result.positive)
   claim @explains_heat(:negative, next, result.negative)
+
+  // **The heating is every particle's shakes and falls,** and nothing else.
+  claim result.heating
+    == @heating
+      + @total_cost(:positive, next, result.positive, @positive.places.size)
+      + @total_cost(:negative, next, result.negative, @negative.places.size)
 
   positive_sweeps = @sweeps(:positive, next)
   negative_sweeps = @sweeps(:negative, next)
@@ -290,9 +323,13 @@ proof fn sweeps_keep_the_rule(
 
 // Each trapped particle gains the shake, and every volt that it falls.
 fn Trap.heat_gained(self, charge: Charge, next: Voltages, after: Swarm) -> Size {
+  claim result == @total_cost(charge, next, after, @swarm(charge).places.size)
+
   shake = landscape.shake(@voltages, next)
   var total = 0
   for index, place in @swarm(charge).places {
+    invariant total == @total_cost(charge, next, after, index)
+
     if place is :trapped(from) {
       total += shake + fall(next, charge, from, after.places[index])
     }

@@ -222,6 +222,70 @@ pub fn Trap.after(self, next: Voltages) -> Trap {
   Trap { voltages: next, positive, negative, heating }
 }
 
+// **Waiting does no harm.** Whatever a step has done, a copy of it loses and heats nothing more.
+pub proof fn waiting_is_safe(trap: Trap, next: Voltages) {
+  claim if trap.after(next) returns settled and settled.after(next) returns waited {
+    waited.heating == settled.heating
+      and loses_none(settled.positive, waited.positive)
+      and loses_none(settled.negative, waited.negative)
+  }
+
+  if trap.after(next) returns settled and settled.after(next) returns waited {
+    comes_to_rest(trap, :positive, next, settled)
+    comes_to_rest(trap, :negative, next, settled)
+    stays_at_rest(settled, :positive, waited.positive)
+    stays_at_rest(settled, :negative, waited.negative)
+  }
+}
+
+spec fn loses_none(before: Swarm, after: Swarm) -> Bool {
+  every index, place in after.places {
+    if place is :lost(_) { before.places.get(index) == some(place) }
+  }
+}
+
+// With this energy, a particle on this ring has no way out and nowhere to fall.
+spec fn is_snug(voltages: Voltages, charge: Charge, energy: Int, ring: Ring) -> Bool {
+  not can_leave(voltages, charge, energy, ring, :left)
+    and not can_leave(voltages, charge, energy, ring, :right)
+    and every other in 0..ring_count {
+      if is_clear(voltages, charge, energy, ring, other) {
+        height(voltages, charge, ring) <= height(voltages, charge, other)
+      }
+    }
+}
+
+spec fn Trap.is_at_rest(self, charge: Charge) -> Bool {
+  every place in @swarm(charge).places {
+    if place is :trapped(ring) {
+      is_snug(@voltages, charge, @energy(charge, ring, @voltages), ring)
+    }
+  }
+}
+
+proof fn comes_to_rest(trap: Trap, charge: Charge, next: Voltages, settled: Trap) {
+  require settled.voltages == next
+  require trap.can_become(charge, next, settled.swarm(charge))
+  require trap.rests_lowest(charge, next, settled.swarm(charge))
+  require trap.explains_heat(charge, next, settled.swarm(charge))
+  claim settled.is_at_rest(charge)
+
+  prove landscape.shake(next, next) == 0
+  prove every index, place in trap.swarm(charge).places {
+    if place is :trapped(from)
+        and settled.swarm(charge).places[index] is :trapped(to)
+        and settled.energy(charge, to, next) <= trap.energy(charge, from, next) {
+      is_snug(next, charge, settled.energy(charge, to, next), to)
+    }
+  }
+}
+
+proof fn stays_at_rest(settled: Trap, charge: Charge, after: Swarm) {
+  require settled.is_at_rest(charge) and settled.can_become(charge, settled.voltages, after)
+  claim loses_none(settled.swarm(charge), after)
+  claim settled.total_cost(charge, settled.voltages, after, after.places.size) == 0
+}
+
 // Combines the particles that roll over the center, until one charge has none left there.
 fn combine_pairs(edit one: Swarm, one_sweeps: Sweeps, edit other: Swarm, other_sweeps: Sweeps) {
   claim one.combined() - (old one).combined() == other.combined() - (old other).combined()

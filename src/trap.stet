@@ -1,4 +1,6 @@
 // The trap, and what one step does to it.
+part proofs/trap
+
 import ./landscape {
   Charge, Ring, Voltages, can_leave, center, height, is_clear, is_sweep, ring_count,
 }
@@ -244,48 +246,6 @@ spec fn loses_none(before: Swarm, after: Swarm) -> Bool {
   }
 }
 
-// With this energy, a particle on this ring has no way out and nowhere to fall.
-spec fn is_snug(voltages: Voltages, charge: Charge, energy: Int, ring: Ring) -> Bool {
-  not can_leave(voltages, charge, energy, ring, :left)
-    and not can_leave(voltages, charge, energy, ring, :right)
-    and every other in 0..ring_count {
-      if is_clear(voltages, charge, energy, ring, other) {
-        height(voltages, charge, ring) <= height(voltages, charge, other)
-      }
-    }
-}
-
-spec fn Trap.is_at_rest(self, charge: Charge) -> Bool {
-  every place in @swarm(charge).places {
-    if place is :trapped(ring) {
-      is_snug(@voltages, charge, @energy(charge, ring, @voltages), ring)
-    }
-  }
-}
-
-proof fn comes_to_rest(trap: Trap, charge: Charge, next: Voltages, settled: Trap) {
-  require settled.voltages == next
-  require trap.can_become(charge, next, settled.swarm(charge))
-  require trap.rests_lowest(charge, next, settled.swarm(charge))
-  require trap.explains_heat(charge, next, settled.swarm(charge))
-  claim settled.is_at_rest(charge)
-
-  prove landscape.shake(next, next) == 0
-  prove every index, place in trap.swarm(charge).places {
-    if place is :trapped(from)
-        and settled.swarm(charge).places[index] is :trapped(to)
-        and settled.energy(charge, to, next) <= trap.energy(charge, from, next) {
-      is_snug(next, charge, settled.energy(charge, to, next), to)
-    }
-  }
-}
-
-proof fn stays_at_rest(settled: Trap, charge: Charge, after: Swarm) {
-  require settled.is_at_rest(charge) and settled.can_become(charge, settled.voltages, after)
-  claim loses_none(settled.swarm(charge), after)
-  claim settled.total_cost(charge, settled.voltages, after, after.places.size) == 0
-}
-
 // Combines the particles that roll over the center, until one charge has none left there.
 fn combine_pairs(edit one: Swarm, one_sweeps: Sweeps, edit other: Swarm, other_sweeps: Sweeps) {
   claim one.combined() - (old one).combined() == other.combined() - (old other).combined()
@@ -314,34 +274,6 @@ spec fn crossing(places: [Place], sweeps: Sweeps) -> Int {
   places.count(place => crosses(place, sweeps))
 }
 
-proof fn held_ones_cross(
-  trap: Trap,
-  charge: Charge,
-  next: Voltages,
-  sweeps: Sweeps,
-  held: [Place],
-) {
-  require every ring in 0..ring_count {
-    is_sweep(sweeps[ring], next, charge, ring, trap.energy(charge, ring, next))
-  }
-
-  require held.size == trap.swarm(charge).places.size
-  require every index, place in trap.swarm(charge).places {
-    held[index]
-      == if place is :trapped(ring) and sweeps[ring].exit is some(side) {
-        :lost(side)
-      } else {
-        place
-      }
-  }
-
-  claim every index, place in trap.swarm(charge).places {
-    crosses(held[index], sweeps) == trap.can_meet(charge, next, place)
-  }
-
-  claim crossing(held, sweeps) == trap.at_center(charge, next)
-}
-
 // The only particles that have changed rolled over the center, and have combined. So have all that
 // rolled over it from further left.
 spec fn is_combining(before: [Place], after: [Place], sweeps: Sweeps) -> Bool {
@@ -354,35 +286,6 @@ spec fn is_combining(before: [Place], after: [Place], sweeps: Sweeps) -> Bool {
           if rival is :trapped(left) and left < ring { not sweeps[left].covers(center) }
         })
   }
-}
-
-// What spilling, combining and settling come to for one particle.
-spec fn follows(sweeps: Sweeps, before: Place, after: Place) -> Bool {
-  :trapped(from) = before else return after == before
-  match after {
-    :trapped(to) => sweeps[from].exit is none and sweeps[from].covers(to)
-    :combined => sweeps[from].exit is none and sweeps[from].covers(center)
-    :lost(side) => sweeps[from].exit == some(side)
-  }
-}
-
-proof fn sweeps_keep_the_rule(
-  trap: Trap,
-  charge: Charge,
-  next: Voltages,
-  sweeps: Sweeps,
-  after: Swarm,
-) {
-  require every ring in 0..ring_count {
-    is_sweep(sweeps[ring], next, charge, ring, trap.energy(charge, ring, next))
-  }
-
-  require after.places.size == trap.swarm(charge).places.size
-  require every index, place in trap.swarm(charge).places {
-    follows(sweeps, place, after.places[index])
-  }
-
-  claim trap.can_become(charge, next, after)
 }
 
 // Each trapped particle gains the shake, and every volt that it falls.

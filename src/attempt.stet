@@ -1,6 +1,6 @@
 // Plays a table of voltages on a level, and judges it.
 import ./landscape { Voltages }
-import ./level { Goal, Level }
+import ./level { Goal, Level, has_everything }
 import ./swarm { Census }
 import ./trap { Trap }
 
@@ -35,6 +35,16 @@ pub fn play(level: Level, steps: [Voltages]) -> Attempt {
   // **Solved means that the goal is met.**
   claim (result.verdict is :solved(_)) == result.traps.any(trap => level.goal.is_met(trap))
 
+  // **The verdict names the right step.**
+  claim is_fair(result.verdict, level.goal, result.traps)
+
+  // **A run that has lost a particle is never solved later.**
+  claim if result.verdict is :solved(score) {
+    every step, trap in result.traps {
+      if step <= score.steps { has_everything(trap) }
+    }
+  }
+
   var traps: List<Trap> = [level.trap()]
   for done, voltages in steps {
     invariant traps.size == done + 1 and traps[0] == level.trap()
@@ -47,7 +57,17 @@ pub fn play(level: Level, steps: [Voltages]) -> Attempt {
         and trap.negative.places.size == level.negative.sum()
     }
 
-    traps.push(traps[done].after(voltages))
+    invariant every earlier, trap in traps {
+      every later in earlier..traps.size {
+        if has_everything(traps[later]) { has_everything(trap) }
+      }
+    }
+
+    next = traps[done].after(voltages)
+
+    // A lost particle stays lost.
+    prove if has_everything(next) { has_everything(traps[done]) }
+    traps.push(next)
   }
 
   verdict = judge(level.goal, traps)
@@ -58,9 +78,39 @@ spec fn adds_up(census: Census, starting_count: Int) -> Bool {
   census.on_ring.sum() + census.combined + census.lost == starting_count
 }
 
+spec fn has_too_many(goal: Goal, trap: Trap) -> Bool {
+  goal is :combine(pairs) and trap.positive.combined() > pairs
+}
+
+// Nothing is lost, and not too many have combined, in the first `count` traps.
+spec fn is_unspoiled(goal: Goal, traps: [Trap], count: Int) -> Bool {
+  every step, trap in traps {
+    if step < count { has_everything(trap) and not has_too_many(goal, trap) }
+  }
+}
+
+// A score is that of the first step that meets the goal. A fault is the first that there is, and a
+// step that both spills and overshoots counts as a spill.
+spec fn is_fair(verdict: Verdict, goal: Goal, traps: [Trap]) -> Bool {
+  match verdict {
+    :solved(score) => score.steps < traps.size
+      and goal.is_met(traps[score.steps])
+      and score.heating == traps[score.steps].heating
+      and every step in 0..score.steps { not goal.is_met(traps[step]) }
+    :spilled(step) =>
+      step < traps.size and not has_everything(traps[step]) and is_unspoiled(goal, traps, step)
+    :overshot(step) => step < traps.size
+      and has_everything(traps[step])
+      and has_too_many(goal, traps[step])
+      and is_unspoiled(goal, traps, step)
+    :unfinished => is_unspoiled(goal, traps, traps.size)
+  }
+}
+
 // The run counts up to the first step that meets the goal, whatever comes after.
 fn judge(goal: Goal, traps: [Trap]) -> Verdict {
   claim (result is :solved(_)) == traps.any(trap => goal.is_met(trap))
+  claim is_fair(result, goal, traps)
 
   if traps.find_where(trap => goal.is_met(trap)) is some(steps) {
     return :solved(Score { steps, heating: traps[steps].heating })

@@ -35,3 +35,19 @@ test "a spill spoils the run, even if the amount is right" {
   expect verdict(:gather(:positive, 4), [lifted, [0, 0, -1, -1, -1, 0, 0, 0, 0]]) == :spilled(2)
   expect verdict(:gather(:negative, 4), [[0, 0, -1, -1, -1, 0, 1, 0, 0]]) == :unfinished
 }
+
+test "a step that both spills and overshoots counts as a spill" {
+  level = Level {
+    title: "",
+    hint: "",
+    start: opened,
+    positive: [0, 0, 12, 0, 0, 0, 0, 0, 1],
+    negative: [0, 0, 0, 0, 0, 0, 9, 0, 0],
+    goal: :combine(8),
+    quick: [],
+    gentle: [],
+  }
+
+  run = play(level, [opened])
+  expect run.traps[1].pairs() == 9 and run.verdict == :spilled(1)
+}

@@ -61,7 +61,7 @@ pub fn Goal.is_met(self, trap: Trap) -> Bool {
   }
 }
 
-spec fn has_everything(trap: Trap) -> Bool {
+pub spec fn has_everything(trap: Trap) -> Bool {
   every place in trap.positive.places { place is not :lost(_) }
     and every place in trap.negative.places { place is not :lost(_) }
 }

@@ -35,12 +35,23 @@ pub fn Level.allows(self, voltages: Voltages) -> Bool {
   }
 }
 
+// This ring has the new voltage, as has each one with the same letter, and the rest are unchanged.
+pub spec fn Level.is_set(self, before: Voltages, ring: Ring, volts: Int, after: Voltages) -> Bool {
+  every other in 0..ring_count {
+    is_wired = @wiring[ring] is :a | :b | :c | :d and @wiring[other] == @wiring[ring]
+    after[other] == if other == ring or is_wired { volts } else { before[other] }
+  }
+}
+
 // Sets a ring, and those that share its supply. Returns none if it's stuck.
 pub fn Level.with_ring(self, voltages: Voltages, ring: Ring, volts: Volts) -> Voltages? {
   claim (result is none) == (@wiring[ring] is :stuck)
   claim if result is some(changed) and @allows(voltages) {
     changed[ring] == volts and @allows(changed)
   }
+
+  // **Unrelated rings are left alone.**
+  claim if result is some(changed) { @is_set(voltages, ring, volts, changed) }
 
   if @wiring[ring] is :stuck { return none }
   var changed = voltages

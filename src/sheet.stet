@@ -34,7 +34,20 @@ pub fn Sheet.move_cursor(edit self, rows: Int, rings: Int) {
 
 // Sets the ring under the cursor.
 pub fn Sheet.set(edit self, level: Level, volts: Int) {
+  claim fails == (old @row == 0 or not -4 <= volts <= 4 or level.wiring[old @ring] is :stuck)
   claim if fails { identical(self, old self) }
+
+  // **Other steps are left alone.**
+  claim @row == old @row and @ring == old @ring and @steps.size == old @steps.size
+  claim if succeeds {
+    every index, before in old @steps {
+      if index == @row - 1 {
+        level.is_set(before, @ring, volts, @steps[index])
+      } else {
+        @steps[index] == before
+      }
+    }
+  }
 
   if @row == 0 { fail Refusal.start_is_fixed }
   checked = Volts.of(volts) else fail Refusal.out_of_range
@@ -44,16 +57,27 @@ pub fn Sheet.set(edit self, level: Level, volts: Int) {
 
 // Adds a copy of the cursor's row below it.
 pub fn Sheet.add_step(edit self, level: Level) {
+  claim @row == old @row + 1
+  claim @steps
+    == (old @steps)[..old @row]
+      + [([level.start] + old @steps)[old @row]]
+      + (old @steps)[old @row..]
+
   @change(Splice { at: @row, count: 0, steps: [@voltages(level)] })
 }
 
 pub fn Sheet.remove_step(edit self) {
+  claim fails == (old @row == 0)
+  claim if fails { identical(self, old self) } else { @steps == (old @steps).without(old @row - 1) }
+
   if @row == 0 { fail Refusal.start_is_fixed }
   @change(Splice { at: @row - 1, count: 1, steps: [] })
 }
 
 // Goes back to one step, in which nothing changes.
 pub fn Sheet.clear(edit self, level: Level) {
+  claim @steps == [level.start]
+
   @change(Splice { at: 0, count: @steps.size, steps: [level.start] })
 }
 

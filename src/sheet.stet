@@ -15,6 +15,58 @@ pub type Sheet {
   redos: List<Splice> = [],
 }
   claim @row <= @steps.size
+  claim all_fit(@undos, @steps) and all_fit(@redos, @steps)
+
+  // **No table is lost by accident.** Whatever changes the table, one undo or redo brings it back.
+  claim every method {
+    @steps == old @steps
+      or @past().last() == some(old @steps)
+      or @future().last() == some(old @steps)
+  }
+
+// The tables that undo leads to, and those that redo leads to. In each list, the nearest is last.
+pub spec fn Sheet.past(self) -> [[Voltages]] { versions(@steps, @undos) }
+pub spec fn Sheet.future(self) -> [[Voltages]] { versions(@steps, @redos) }
+
+// If the table has changed, the one before has been added to the history. If not, that's untouched.
+pub spec fn Sheet.is_edit_of(self, before: Sheet) -> Bool {
+  if @steps == before.steps {
+    @past() == before.past() and @future() == before.future()
+  } else {
+    @past() == before.past() + [before.steps] and @future().size == 0
+  }
+}
+
+pub spec fn Sheet.is_undo_of(self, before: Sheet) -> Bool {
+  if before.past().size == 0 { return self == before }
+  @past() + [@steps] == before.past() and @future() == before.future() + [before.steps]
+}
+
+pub spec fn Sheet.is_redo_of(self, before: Sheet) -> Bool {
+  if before.future().size == 0 { return self == before }
+  @future() + [@steps] == before.future() and @past() == before.past() + [before.steps]
+}
+
+spec fn fits(splice: Splice, steps: [Voltages]) -> Bool { splice.at + splice.count <= steps.size }
+
+spec fn spliced(steps: [Voltages], splice: Splice) -> [Voltages] {
+  if not fits(splice, steps) { return steps }
+  steps[..splice.at] + splice.steps + steps[splice.at + splice.count..]
+}
+
+// A history's splices are applied from its end.
+spec fn all_fit(history: [Splice], steps: [Voltages]) -> Bool {
+  splice = history.last() else return true
+  fits(splice, steps) and all_fit(history[..history.size - 1], spliced(steps, splice))
+}
+
+spec fn versions(steps: [Voltages], history: [Splice]) -> [[Voltages]] {
+  claim result.size == history.size
+
+  splice = history.last() else return []
+  nearest = spliced(steps, splice)
+  versions(nearest, history[..history.size - 1]) + [nearest]
+}
 
 pub type Refusal = start_is_fixed | ring_is_stuck | out_of_range
 
@@ -28,6 +80,8 @@ pub fn Sheet.voltages(self, level: Level) -> Voltages {
 
 // The cursor stops at the edges of the table.
 pub fn Sheet.move_cursor(edit self, rows: Int, rings: Int) {
+  claim @steps == old @steps and @is_edit_of(old self)
+
   @row = (@row + rows).clamp(0, @steps.size)
   @ring = (@ring + rings).clamp(0, ring_count - 1)
 }
@@ -36,6 +90,7 @@ pub fn Sheet.move_cursor(edit self, rows: Int, rings: Int) {
 pub fn Sheet.set(edit self, level: Level, volts: Int) {
   claim fails == (old @row == 0 or not -4 <= volts <= 4 or level.wiring[old @ring] is :stuck)
   claim if fails { identical(self, old self) }
+  claim @is_edit_of(old self)
 
   // **Other steps are left alone.**
   claim @row == old @row and @ring == old @ring and @steps.size == old @steps.size
@@ -57,7 +112,7 @@ pub fn Sheet.set(edit self, level: Level, volts: Int) {
 
 // Adds a copy of the cursor's row below it.
 pub fn Sheet.add_step(edit self, level: Level) {
-  claim @row == old @row + 1
+  claim @is_edit_of(old self) and @row == old @row + 1
   claim @steps
     == (old @steps)[..old @row]
       + [([level.start] + old @steps)[old @row]]
@@ -67,7 +122,7 @@ pub fn Sheet.add_step(edit self, level: Level) {
 }
 
 pub fn Sheet.remove_step(edit self) {
-  claim fails == (old @row == 0)
+  claim @is_edit_of(old self) and fails == (old @row == 0)
   claim if fails { identical(self, old self) } else { @steps == (old @steps).without(old @row - 1) }
 
   if @row == 0 { fail Refusal.start_is_fixed }
@@ -76,35 +131,43 @@ pub fn Sheet.remove_step(edit self) {
 
 // Goes back to one step, in which nothing changes.
 pub fn Sheet.clear(edit self, level: Level) {
-  claim @steps == [level.start]
+  claim @is_edit_of(old self) and @steps == [level.start]
 
   @change(Splice { at: 0, count: @steps.size, steps: [level.start] })
 }
 
 pub fn Sheet.undo(edit self) {
+  claim @is_undo_of(old self)
+
   splice = @undos.pop() else return
-  redo = @apply(splice)
-  @redos.push(redo)
+  @redos.push(apply(edit @steps, edit @row, splice))
 }
 
 pub fn Sheet.redo(edit self) {
+  claim @is_redo_of(old self)
+
   splice = @redos.pop() else return
-  undo = @apply(splice)
-  @undos.push(undo)
+  @undos.push(apply(edit @steps, edit @row, splice))
 }
 
 fn Sheet.change(edit self, splice: Splice) {
+  proved require fits(splice, @steps)
+  claim @is_edit_of(old self) and @steps == spliced(old @steps, splice)
+
   if @steps[splice.at..splice.at + splice.count] == splice.steps { return }
-  undo = @apply(splice)
-  @undos.push(undo)
+  @undos.push(apply(edit @steps, edit @row, splice))
   @redos.clear()
 }
 
-// Moves the cursor to the change, and returns the splice that reverses it.
-fn Sheet.apply(edit self, splice: Splice) -> Splice {
+// Moves the cursor's row to the change, and returns the splice that reverses it.
+fn apply(edit steps: List<Voltages>, edit row: Size, splice: Splice) -> Splice {
+  proved require fits(splice, steps)
+  claim steps == spliced(old steps, splice)
+  claim fits(result, steps) and spliced(steps, result) == old steps
+
   end = splice.at + splice.count
-  reversal = Splice { at: splice.at, count: splice.steps.size, steps: copy @steps[splice.at..end] }
-  @steps.replace_range(splice.at, end, splice.steps)
-  @row = min(splice.at + 1, @steps.size)
+  reversal = Splice { at: splice.at, count: splice.steps.size, steps: copy steps[splice.at..end] }
+  steps.replace_range(splice.at, end, splice.steps)
+  row = min(splice.at + 1, steps.size)
   reversal
 }

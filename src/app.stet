@@ -1,5 +1,5 @@
 // The state of the interface, and what the player can do to it.
-import ./attempt { Attempt, Score }
+import ./attempt { Attempt, Score, Verdict }
 import ./landscape { Charge }
 import ./level { Level }
 import ./levels
@@ -33,8 +33,43 @@ pub type App {
   // Why the last key did nothing.
   pub refusal: Refusal? = none,
 }
+  claim @sheets.size == levels.all.size and @bests.size == levels.all.size
+  claim @level_index < levels.all.size
+
+// Only the level that was open can have changed, and its best scores are no worse.
+pub spec fn App.is_safe_after(self, before: App) -> Bool {
+  every index in 0..levels.all.size {
+    if index == before.level_index {
+      is_no_worse(@bests[index], before.bests[index])
+    } else {
+      @sheets[index] == before.sheets[index] and @bests[index] == before.bests[index]
+    }
+  }
+}
+
+spec fn is_no_worse(now: Score?, before: Score?) -> Bool {
+  earlier = before else return true
+  now is some(best) and best.steps <= earlier.steps and best.heating <= earlier.heating
+}
+
+// Every table, its history and its best scores are as they were. A cursor may have moved.
+pub spec fn App.has_same_work(self, before: App) -> Bool {
+  @bests == before.bests and every index in 0..levels.all.size {
+    @sheets[index].steps == before.sheets[index].steps
+      and @sheets[index].is_edit_of(before.sheets[index])
+  }
+}
+
+// If the open table has changed, one undo or one redo takes that back.
+pub spec fn App.can_take_back(self, before: App) -> Bool {
+  now = @sheets[before.level_index]
+  earlier = before.sheets[before.level_index]
+  now.is_edit_of(earlier) or now.is_undo_of(earlier) or now.is_redo_of(earlier)
+}
 
 pub fn App.new() -> App {
+  claim every best in result.bests { best is none }
+
   App {
     sheets: levels.all.map(level => Sheet.new([level.start])),
     bests: List.filled(levels.all.size, none),
@@ -108,6 +143,8 @@ pub fn App.start_playing(edit self) {
 pub fn App.stop_playing(edit self) { @beat = none }
 
 pub fn App.play_beat(edit self) {
+  claim @has_same_work(old self)
+
   beat = @beat else return
   if beat + 1 < rolling_beats + resting_beats {
     @beat = beat + 1
@@ -119,9 +156,25 @@ pub fn App.play_beat(edit self) {
   }
 }
 
+// A table that solves the level counts for its steps and for its heating. No other counts at all.
+spec fn is_recorded(best: Score?, before: Score?, verdict: Verdict) -> Bool {
+  :solved(score) = verdict else return best == before
+  earlier = before else return best == some(score)
+  best is some(now)
+    and now.steps == min(earlier.steps, score.steps)
+    and now.heating == min(earlier.heating, score.heating)
+}
+
 pub fn App.change(edit self, change: Edit) {
   // A stored sequence can't be edited, and earns no stars.
   claim if old @stored is not none { identical(self, old self) }
+  claim @level_index == old @level_index and @can_take_back(old self)
+
+  // **Stars are earned by the player's own table,** as soon as it solves its level.
+  claim if old @stored is none {
+    run = attempt.play(levels.all[@level_index], @sheets[@level_index].steps)
+    is_recorded(@bests[@level_index], old @bests[@level_index], run.verdict)
+  }
 
   if @stored is not none { return }
   apply(edit @sheets[@level_index], levels.all[@level_index], change) catch reason {

@@ -47,7 +47,23 @@ fn show_page(app: App) {
   }
 }
 
+// The keys that README.md and NOTES.md give for editing a table.
+spec fn is_editing(key: Key) -> Bool {
+  key is :enter | :delete | :backspace
+    or key is :char('+' | '=' | '-' | '_' | '0' | 'x' | 'c' | 'u' | 'r')
+}
+
 fn press(edit app: App, key: Key) {
+  // **No key touches another level, takes a star away, or does what can't be taken back.**
+  claim app.is_safe_after(old app) and app.can_take_back(old app)
+
+  // **Only an editing key changes a table or a star,** and only while that table is on the screen.
+  claim app.has_same_work(old app)
+    or (is_editing(key)
+      and old app.page is :bench
+      and old app.overlay is none
+      and old app.stored is none)
+
   if app.overlay.take() is some(closed) {
     if closed is :quit_question and key is :char('y') { ui.quit() }
     return

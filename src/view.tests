@@ -1,7 +1,5 @@
-// A Session runs the view with no terminal.
-import extra/tui { Frame }
-import ./landscape { Voltages }
 import ./levels
+import ./player { Player, keys_for, screen_after }
 
 const up = "\x1b[A"
 const escape = "\x1b"
@@ -9,30 +7,6 @@ const left = "\x1b[D"
 
 // The two steps that the first level's hint describes.
 const first_solution = "-{left}-\rl-"
-
-type Player { app: App, session: ui.Session }
-
-// Returns a player who has opened the first level.
-fn Player.new(size: (Int, Int) = (80, 24)) -> Player {
-  var player = Player { app: App.new(), session: ui.Session.new(size) }
-  _ = player.press("\r")
-  player
-}
-
-fn Player.frame(edit self) -> Frame {
-  @session.render((edit provider) => with ui.View = edit provider { show(edit @app) })
-}
-
-// Returns the text on the screen after these keys.
-fn Player.press(edit self, keys: Str) -> Text {
-  @session.send_keys(keys, uses_alt: false)
-  @frame().text()
-}
-
-fn screen_after(keys: Str) -> Text {
-  var player = Player.new()
-  player.press(keys)
-}
 
 test "following the first hint solves the first level" {
   expect screen_after("").contains("Not solved yet.")
@@ -131,16 +105,6 @@ test "looking at the stored solutions earns nothing, and leaves the player's tab
   expect screen_after("-sss") == screen_after("-")
   expect screen_after("-sshj+{escape}") == screen_after("-")
   expect screen_after("sn") == screen_after("n")
-}
-
-// Returns the keys that fill in a fresh table with these steps.
-fn keys_for(steps: [Voltages]) -> Text {
-  rows = steps.map(voltages => {
-    cells = voltages.map(volts => "0" + (if volts < 0 { "-" } else { "+" }).repeat(volts.abs()))
-    "h".repeat(8) + cells.join("l")
-  })
-
-  rows.join("\r")
 }
 
 test "typing in the stored solutions earns every star" {

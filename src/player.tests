@@ -1,0 +1,40 @@
+// Helpers that play the game for a test. A Session runs the view with no terminal.
+import extra/term_ui as ui
+import extra/tui { Frame }
+import ./app { App }
+import ./landscape { Voltages }
+import ./view
+
+pub data Player { app: App, session: ui.Session }
+
+// Returns a player who has opened the first level.
+pub fn Player.new(size: (Int, Int) = (80, 24)) -> Player {
+  var player = Player { app: App.new(), session: ui.Session.new(size) }
+  _ = player.press("\r")
+  player
+}
+
+pub fn Player.frame(edit self) -> Frame {
+  @session.render((edit provider) => with ui.View = edit provider { view.show(edit @app) })
+}
+
+// Returns the text on the screen after these keys.
+pub fn Player.press(edit self, keys: Str) -> Text {
+  @session.send_keys(keys, uses_alt: false)
+  @frame().text()
+}
+
+pub fn screen_after(keys: Str) -> Text {
+  var player = Player.new()
+  player.press(keys)
+}
+
+// Returns the keys that fill in a fresh table with these steps.
+pub fn keys_for(steps: [Voltages]) -> Text {
+  rows = steps.map(voltages => {
+    cells = voltages.map(volts => "0" + (if volts < 0 { "-" } else { "+" }).repeat(volts.abs()))
+    "h".repeat(8) + cells.join("l")
+  })
+
+  rows.join("\r")
+}

@@ -25,6 +25,7 @@ The game's `?` page (src/screen/rules.stet) gives the model. Besides that:
   has both counts as a spill.
 - A ring goes from -4 to +4 volts. A table may have any number of steps.
 - Editing a step leaves the later ones as they are, and a new step copies the one above it.
+- Undo and redo move the cursor to the step that they change. A new edit forgets what redo had.
 - A cloud that could leave by either end is shown leaving by the left.
 - Stars are earned as soon as your table solves the level, and stay when you change it. A stored
   solution earns none until you type it in. A level whose two solutions are the same shows one.

@@ -3,14 +3,34 @@
 import ./landscape { Charge, Voltages }
 import ./trap { Counts, Trap }
 
-data Cloud { ring: Int, sign: Int, count: Int, heat: Int }
+pub data Cloud { ring: Int, sign: Int, count: Int, heat: Int }
 
-data Model {
+// How one cloud rolled. `exit` is the end that it left by.
+pub data Roll { sign: Int, count: Int, energy: Int, rings: List<Int>, exit: Int? }
+
+pub data Model {
   voltages: Voltages,
   clouds: List<Cloud>,
   pairs: Int = 0,
-  lost: Int = 0,
   heating: Int = 0,
+  spills: List<Roll> = [],
+  // What happened in the last step.
+  shake: Int = 0,
+  rolls: List<Roll> = [],
+}
+
+pub fn Model.new(voltages: Voltages, positive: Counts, negative: Counts) -> Model {
+  var clouds = List<Cloud>()
+  for ring in 0..9 {
+    clouds.push(Cloud { ring, sign: 1, count: positive[ring], heat: 0 })
+    clouds.push(Cloud { ring, sign: -1, count: negative[ring], heat: 0 })
+  }
+
+  Model { voltages, clouds: clouds.filter(cloud => cloud.count > 0) }
+}
+
+pub fn Model.lost(self, sign: Int) -> Int {
+  @spills.filter(roll => roll.sign == sign).sum(roll => roll.count)
 }
 
 // Rings -1 and 9 are the grounded ends.
@@ -28,20 +48,34 @@ fn Model.reaches(self, cloud: Cloud, goal: Int) -> Bool {
   true
 }
 
-fn Model.count(self, sign: Int, ring: Int) -> Int {
+pub fn Model.count(self, sign: Int, ring: Int) -> Int {
   @clouds.filter(cloud => cloud.sign == sign and cloud.ring == ring).sum(cloud => cloud.count)
 }
 
-fn Model.step(edit self, next: Voltages) {
+fn Model.roll(self, cloud: Cloud) -> Roll {
+  Roll {
+    sign: cloud.sign,
+    count: cloud.count,
+    energy: @energy(cloud),
+    rings: List.filled_by(9, ring => ring).filter(ring => @reaches(cloud, ring)),
+    exit: [-1, 9].first_where(end => @reaches(cloud, end)),
+  }
+}
+
+pub fn Model.step(edit self, next: Voltages) {
   var shake = 0
   for ring in 0..9 { shake = max(shake, (next[ring] - @voltages[ring]).abs() - 1) }
   @voltages = next
+  @shake = shake
+  @rolls.clear()
 
   var held = List<Cloud>()
   for cold in copy @clouds {
     cloud = Cloud { ..cold, heat: cold.heat + shake }
     @heating += shake * cloud.count
-    if @reaches(cloud, -1) or @reaches(cloud, 9) { @lost += cloud.count } else { held.push(cloud) }
+    roll = @roll(cloud)
+    @rolls.push(roll)
+    if roll.exit is none { held.push(cloud) } else { @spills.push(roll) }
   }
 
   crossing = [1, -1].map(
@@ -79,10 +113,9 @@ fn Model.settle_one(edit self, cloud: Cloud) {
 
 fn expect_same(real: Trap, model: Model) {
   expect real.heating == model.heating
-  expect real.positive.census().lost + real.negative.census().lost == model.lost
   for charge in Charge.all {
     census = real.swarm(charge).census()
-    expect census.combined == model.pairs
+    expect census.combined == model.pairs and census.lost == model.lost(charge.sign)
     for ring in 0..9 {
       expect census.on_ring[ring] == model.count(charge.sign, ring)
     }
@@ -104,12 +137,7 @@ fn walled(middle: [Low; 5]) -> Voltages {
 
 fn compare(start: Voltages, positive: Few, negative: Few, steps: [Voltages]) {
   var real = Trap.new(start, positive, negative)
-  var model = Model { voltages: start, clouds: [] }
-  for ring in 0..9 {
-    model.clouds.push(Cloud { ring, sign: 1, count: positive[ring], heat: 0 })
-    model.clouds.push(Cloud { ring, sign: -1, count: negative[ring], heat: 0 })
-  }
-
+  var model = Model.new(start, positive, negative)
   for next in steps {
     real = real.after(next)
     model.step(next)

@@ -1,0 +1,187 @@
+// Compares what the player reads with the plain model, at each step of a table. It takes nothing
+// from the code that draws.
+import random
+import ./landscape { Voltages }
+import ./level { Goal, Level }
+import ./levels
+import ./model { Model, Roll }
+import ./player { Player, keys_for }
+
+// Where things are on a screen of 80 by 24.
+const side_column = 58
+const first_table_line = 13
+const status_line = 19
+
+// The plain model at the start, and after each step.
+data Run { level: Level, states: List<Model> }
+
+fn Run.new(level: Level, steps: [Voltages]) -> Run {
+  var state = Model.new(level.start, level.positive, level.negative)
+  var states: List<Model> = [state]
+  for voltages in steps {
+    state.step(voltages)
+    states.push(state)
+  }
+
+  Run { level, states }
+}
+
+fn Run.solved_at(self) -> Size? {
+  @states.find_where(
+    state => state.spills.is_empty() and match @level.goal {
+      :gather(charge, amount) => state.count(charge.sign, 4) == amount
+      :combine(pairs) => state.pairs == pairs
+    }
+  )
+}
+
+fn Run.new_pairs(self, row: Size) -> Int {
+  if row == 0 { 0 } else { @states[row].pairs - @states[row - 1].pairs }
+}
+
+fn Run.status(self) -> Text {
+  if @solved_at() is some(step) {
+    return "Solved in {step.with_noun("step", "steps")}, with heating {@states[step].heating}."
+  }
+
+  for step, state in @states {
+    if not state.spills.is_empty() { return "A cloud spills in step {step}." }
+    if @level.goal is :combine(pairs) and state.pairs > pairs {
+      return "Too many combine in step {step}."
+    }
+  }
+
+  "Not solved yet."
+}
+
+fn goal_line(goal: Goal) -> Text {
+  match goal {
+    :gather(:positive, amount) => "Get exactly {amount} positives onto ring 5, and lose none"
+    :gather(:negative, amount) => "Get exactly {amount} negatives onto ring 5, and lose none"
+    :combine(pairs) => "Combine exactly {pairs} pairs on ring 5, and lose none"
+  }
+}
+
+fn dot(sign: Int) -> Str {
+  if sign > 0 { "●" } else { "○" }
+}
+
+fn signed(number: Int) -> Text {
+  if number > 0 { "+{number}" } else { "{number}" }
+}
+
+// Returns a line's text from one column up to another, with blanks where the line has ended.
+fn cut(line: Str, from: Size, to: Size) -> Text {
+  line.pad_end(80).char_list()[from..to].map(char => "{char}").join("")
+}
+
+// Returns the words in those columns, with one space between them.
+fn words(line: Str, from: Size, to: Size = 80) -> Text {
+  cut(line, from, to).words().list().join(" ")
+}
+
+fn expect_counts(lines: [Str], run: Run, row: Size) {
+  state = run.states[row]
+  trapped =
+    [1, -1].map(sign => state.clouds.filter(cloud => cloud.sign == sign).sum(cloud => cloud.count))
+  (positive, negative) = (run.level.positive.sum(n => Int(n)), run.level.negative.sum(n => Int(n)))
+  expect lines[1..5].map(line => words(line, side_column)) == [
+    "start {positive}● {negative}○",
+    "trapped {trapped[0]} {trapped[1]}",
+    "combined {state.pairs} {state.pairs}",
+    "lost {state.lost(1)} {state.lost(-1)}",
+  ]
+}
+
+// Clouds that rolled alike share a line.
+fn roll_line(roll: Roll, all: [Roll]) -> Text {
+  count = all.filter(other => Roll { ..other, count: roll.count } == roll).sum(other => other.count)
+  (first, last) = (roll.rings[0] + 1, roll.rings[roll.rings.size - 1] + 1)
+  stretch = if roll.exit is not none {
+    "spills"
+  } else if first == last {
+    "{first}"
+  } else {
+    "{first}-{last}"
+  }
+
+  "{count}{dot(roll.sign)} {signed(roll.energy)} {stretch}"
+}
+
+fn expect_rolls(lines: [Str], rolls: [Roll]) {
+  groups = Set.of(rolls.map(roll => Roll { ..roll, count: 0 })).keys()
+  expected = groups.map(roll => roll_line(roll, rolls))
+  shown = lines[7..12].map(line => words(line, side_column)).filter(line => not line.is_empty())
+  if expected.size <= 5 {
+    expect shown.sorted() == expected.sorted()
+  } else {
+    expect shown[4] == "and {expected.size - 4} more" and shown[..4].all(line => expected.has(line))
+    expect shown.count(line => line.ends_with("spills"))
+      == min(groups.count(roll => roll.exit is not none), 4)
+  }
+}
+
+fn expect_table_row(line: Str, run: Run, row: Size) {
+  state = run.states[row]
+  var expected: List<Text> = [if row == 0 { "start" } else { "{row}" }]
+  for ring, volts in state.voltages {
+    expected.push(
+      signed(volts)
+        + [1, -1].filter(sign => state.count(sign, ring) > 0).map(sign => dot(sign)).join("")
+    )
+  }
+
+  if row > 0 {
+    expected.push("{state.shake} {state.heating - run.states[row - 1].heating}")
+    lost = state.rolls.filter(roll => roll.exit is not none).sum(roll => roll.count)
+    if run.solved_at() == row {
+      expected.push("solved")
+    } else if lost > 0 {
+      expected.push("{lost} lost")
+    } else if run.new_pairs(row) > 0 {
+      expected.push(run.new_pairs(row).with_noun("pair", "pairs"))
+    }
+  }
+
+  expect words(line.replace("▲", " ").replace("▼", " "), 0) == expected.join(" ")
+}
+
+// Types these keys on a level, and then walks down its table, comparing each screen.
+fn expect_model(index: Size, keys: Str) {
+  var player = Player.new()
+  _ = player.press("n".repeat(index) + keys)
+  run = Run.new(levels.all[index], player.app.sheet().steps)
+  _ = player.press("k".repeat(run.states.size))
+  for row in 0..run.states.size {
+    screen = player.press(if row == 0 { "" } else { "j" })
+    lines = screen.lines()
+    expect words(lines[0], 0) == "{index + 1}. {run.level.title} {goal_line(run.level.goal)}"
+    expect lines[status_line].starts_with(run.status())
+    expect_counts(lines, run, row)
+    expect_rolls(lines, run.states[row].rolls)
+
+    name = if row == 0 { "start" } else { "{row}" }
+    line = lines[first_table_line..status_line].first_where(each => words(each, 0, 6) == name)
+      else panic("the cursor's row isn't shown")
+    expect_table_row(line, run, row)
+  }
+}
+
+test "the screen gives the model's numbers for every stored solution" {
+  expect_model(each(0..levels.all.size), each("s", "ss"))
+}
+
+test "it gives them when too many combine" {
+  expect Run.new(levels.all[7], levels.all[6].gentle).status() == "Too many combine in step 2."
+  expect_model(7, keys_for(levels.all[6].gentle))
+}
+
+// Most tables spill everything at once, so these are solutions with slips in them.
+test "it gives them for tables that go wrong" (seed: u64) {
+  var rng = random.new(seed)
+  index = rng.below(levels.all.size)
+  level = levels.all[index]
+  var keys = keys_for(if rng.below(2) == 0 { level.quick } else { level.gentle })
+  for _ in 0..rng.below(30) { keys.push("++--hhhlllkj\r".bytes[rng.below(13)]) }
+  expect_model(index, keys + "h")  // The last key clears any refusal from the status line.
+}

@@ -5,7 +5,7 @@ import ./landscape { Voltages }
 import ./level { Goal, Level }
 import ./levels
 import ./model { Model, Roll }
-import ./player { Player, keys_for }
+import ./player { Player, keys_for, screen_after }
 
 // Where things are on a screen of 80 by 24.
 const side_column = 58
@@ -146,6 +146,57 @@ fn expect_table_row(line: Str, run: Run, row: Size) {
   expect words(line.replace("▲", " ").replace("▼", " "), 0) == expected.join(" ")
 }
 
+// What the profile has over a ring, level with this voltage. Rings -1 and 9 are the ends.
+fn profile_cell(run: Run, row: Size, ring: Int, volts: Int) -> Text {
+  state = run.states[row]
+  is_end = ring == -1 or ring == 9
+  floor = if is_end { 0 } else { state.voltages[ring] }
+  leaving = state.rolls.filter(roll => roll.exit == ring)
+  if volts == floor {
+    if is_end {
+      return if leaving.is_empty() { "╌╌╌╌" } else { "lost" }
+    }
+
+    return if ring == 4 and run.new_pairs(row) > 0 {
+      label(run.new_pairs(row), "✦")
+    } else {
+      "────"
+    }
+  }
+
+  // Positive clouds are just above the line, and negative ones just below.
+  sign = volts - floor
+  lost = leaving.filter(roll => roll.sign == sign).sum(roll => roll.count)
+  count = lost + state.count(sign, ring)
+  if count > 0 { return label(count, dot(sign)) }
+
+  is_dotted = state.rolls.any(
+    roll => volts == roll.sign * min(roll.energy + 1, 5)
+      and (roll.rings.has(ring) or roll.exit == ring)
+  )
+  margin = if is_dotted { "·" } else { " " }
+  if state.clouds.first_where(cloud => cloud.ring == ring and volts == floor + 2 * cloud.sign)
+        is some(cloud)
+      and cloud.heat > 0 {
+    return "{margin}~{cloud.heat}{margin}"
+  }
+
+  if ring == 4 and not is_dotted { " ╎╎ " } else { margin.repeat(4) }
+}
+
+fn label(count: Int, mark: Str) -> Text { "{count}".pad_start(2) + "{mark} " }
+
+// `up` is 1 if higher voltages are higher on the screen, and -1 if it's flipped.
+fn expect_profile(lines: [Str], run: Run, row: Size, up: Int) {
+  for volts in -5..=5 {
+    line = lines[6 - up * volts]
+    expect words(line, 0, 4) == if volts.abs() == 5 { "" } else { signed(volts) }
+    for ring in -1..=9 {
+      expect cut(line, 9 + 5 * ring, 13 + 5 * ring) == profile_cell(run, row, ring, volts)
+    }
+  }
+}
+
 // Types these keys on a level, and then walks down its table, comparing each screen.
 fn expect_model(index: Size, keys: Str) {
   var player = Player.new()
@@ -159,6 +210,9 @@ fn expect_model(index: Size, keys: Str) {
     expect lines[status_line].starts_with(run.status())
     expect_counts(lines, run, row)
     expect_rolls(lines, run.states[row].rolls)
+    expect_profile(lines, run, row, 1)
+    expect_profile(player.press("f").lines(), run, row, -1)
+    _ = player.press("f")
 
     name = if row == 0 { "start" } else { "{row}" }
     line = lines[first_table_line..status_line].first_where(each => words(each, 0, 6) == name)
@@ -184,4 +238,16 @@ test "it gives them for tables that go wrong" (seed: u64) {
   var keys = keys_for(if rng.below(2) == 0 { level.quick } else { level.gentle })
   for _ in 0..rng.below(30) { keys.push("++--hhhlllkj\r".bytes[rng.below(13)]) }
   expect_model(index, keys + "h")  // The last key clears any refusal from the status line.
+}
+
+test "it gives them when both charges spill, by both ends" {
+  expect_model(14, keys_for([
+    each([0; 9], [0, 0, 0, 0, 4, 0, 0, 0, 0], [0, 0, 0, 4, 0, -4, 0, 0, 0]),
+  ]))
+}
+
+test "the table's heading marks the center, stuck rings and shared supplies" {
+  expect screen_after("nnnn")
+    .contains("ring    1    2    3    4#  [5]   6    7    8    9       shake heating")
+  expect screen_after("n".repeat(9)).contains("ring    1a   2b   3c   4d  [5]   6d   7c   8b   9a ")
 }

@@ -30,6 +30,26 @@ test "a key that's refused says why, until the next key" {
   expect not screen_after("{up}+j").contains("The start can't be changed.")
 }
 
+test "a stuck ring says so" {
+  expect screen_after("nnnnh+").contains("That ring is stuck.")
+}
+
+test "each page lists its keys" {
+  expect screen_after("").lines().last_items(2) == [
+    "←↑↓→ move  + - volts  Enter add step  x remove  u undo  r redo  c clear",
+    "Space play  f flip  s solutions  n next  Esc levels  ? rules  q quit",
+  ]
+  expect screen_after(escape).lines().last() == "↑↓ choose  Enter play  ? rules  q quit"
+}
+
+test "the cursor is shown on the cell that a key changes, and on the level that it opens" {
+  var player = Player.new()
+  _ = player.press("\r\rkll+++")
+  expect ui.highlighted_text(player.frame()).lines().last()?.trim() == "+3"
+  _ = player.press("{escape}jj")
+  expect ui.highlighted_text(player.frame()).trim().starts_with("3  Two into one")
+}
+
 test "each level keeps its own table" {
   expect screen_after("{first_solution}n").contains("2. Upside down")
   expect screen_after(first_solution + "n".repeat(15)).contains("Solved in 2 steps")
@@ -85,6 +105,20 @@ test "the stars for steps and for heating can come from different tables, and ar
   menu_screen = player.press("c{escape}")
   expect menu_screen.contains("3 of 45 ★")
   expect menu_screen.contains("★ ★ ★       1   par 1           8   par 8")
+}
+
+test "missing a par by one earns no star for it" {
+  // One step more than the par, and then one more of heating.
+  expect screen_after("n".repeat(6) + keys_for(levels.all[6].gentle))
+    .contains("★ solve  ☆ 1 step  ★ heating 0")
+  var warmer = levels.all[11].gentle
+  warmer[1][5] = 1
+  screen = screen_after("n".repeat(11) + keys_for(warmer))
+  expect screen.contains("with heating 3.") and screen.contains("★ solve  ☆ 2 steps  ☆ heating 2")
+}
+
+test "q asks about work on another level, and about an edit that has been undone" {
+  expect screen_after(each("-nq", "-uq", "-sq", "-{escape}q")).contains("aren't saved")
 }
 
 test "q asks first if there's work to lose" {

@@ -251,3 +251,10 @@ test "the table's heading marks the center, stuck rings and shared supplies" {
     .contains("ring    1    2    3    4#  [5]   6    7    8    9       shake heating")
   expect screen_after("n".repeat(9)).contains("ring    1a   2b   3c   4d  [5]   6d   7c   8b   9a ")
 }
+
+test "when there are too many clouds to list, one that spills isn't left out" {
+  steps: List<Voltages> = [[-2, 2, -1, 0, 0, 0, 1, -1, 1], [-1, 1, -1, 0, 0, 0, 1, -1, 0]]
+  rolls = Run.new(levels.all[14], steps).states[2].rolls
+  expect rolls.size == 6 and rolls.count(roll => roll.exit is not none) == 1
+  expect_model(14, keys_for(steps))
+}

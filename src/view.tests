@@ -59,7 +59,9 @@ test "a long table scrolls to the cursor" {
   var player = Player.new()
   expect player.press("\r".repeat(40) + "+").contains("    41    0    0   -1●   0   +1")
   expect ui.highlighted_text(player.frame()).contains("+1")
+  expect player.press("").contains("▲") and not player.press("").contains("▼")
   expect player.press("k".repeat(50)).contains(" start")
+  expect player.press("").contains("▼") and not player.press("").contains("▲")
 }
 
 test "a screen of any size can be drawn" (columns: u8, rows: u8) {
@@ -86,6 +88,10 @@ test "the rules fit on the screen, and the key that closes them does nothing els
   expect screen.contains("Energy = height + heat") and screen.contains("together.")
   expect screen.contains("Any key") and not screen.contains("…")
   expect screen_after("?+") == screen_after("")
+
+  var player = Player.new()
+  _ = player.press(each("?y", "?q"))
+  expect not player.session.has_quit()
 }
 
 test "the menu lists every level, and opens the chosen one" {
@@ -93,6 +99,17 @@ test "the menu lists every level, and opens the chosen one" {
     and not screen_after(escape).contains("…")
   expect screen_after("{escape}jj\r").contains("3. Two into one")
   expect screen_after("{escape}k\r").contains("15. Checkerboard")
+  expect screen_after("{escape}j ").contains("2. Upside down")
+}
+
+test "the menu gives each level its own stars and bests, beside its pars" {
+  screen = screen_after("{first_solution}n{keys_for(levels.all[1].quick)}n{escape}")
+  expect screen.contains("4 of 45 ★")
+  expect screen.lines()[6..9].map(line => line.trim()) == [
+    "1  First carry           ★ ☆ ★       2   par 1           8   par 8",
+    "2  Upside down           ★ ★ ☆       1   par 1          24   par 9",
+    "3  Two into one          ☆ ☆ ☆       -   par 1           -   par 10",
+  ]
 }
 
 test "the stars for steps and for heating can come from different tables, and are kept" {
@@ -134,6 +151,7 @@ test "q asks first if there's work to lose" {
 test "looking at the stored solutions earns nothing, and leaves the player's table alone" {
   expect screen_after("-s").contains("stored quick solution")
   expect screen_after("-s").contains("Solved in 1 step, with heating 12.")
+  expect screen_after("-ss").contains("stored gentle solution")
   expect screen_after("-ss").contains("Solved in 2 steps, with heating 8.")
   expect screen_after("-s+c\rxu") == screen_after("-s")
   expect screen_after("-sss") == screen_after("-")

@@ -159,15 +159,6 @@ pub fn Swarm.settle(edit self, voltages: Voltages, charge: Charge, sweeps: Sweep
   // For each ring, the particle that has brought it the most heat so far.
   spec var hottest: [Size; ring_count] = [0; ring_count]
   for from in 0..ring_count {
-    invariant every ring in 0..ring_count {
-      @heat[ring] == 0
-        or (hottest[ring] < before.size
-          and before[hottest[ring]] is :trapped(source)
-          and source < from
-          and @places[hottest[ring]] == :trapped(ring)
-          and @heat[ring] == sweeps[source].energy - height(voltages, charge, ring) - cooling)
-    }
-
     for index, place in before {
       invariant every ring in 0..ring_count {
         @heat[ring] == 0

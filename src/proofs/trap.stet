@@ -86,7 +86,6 @@ proof fn comes_to_rest(trap: Trap, charge: Charge, next: Voltages, settled: Trap
   require trap.explains_heat(charge, next, settled.swarm(charge))
   claim settled.is_at_rest(charge)
 
-  prove landscape.shake(next, next) == 0
   prove every index, place in trap.swarm(charge).places {
     if place is :trapped(from)
         and settled.swarm(charge).places[index] is :trapped(to)

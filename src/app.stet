@@ -157,7 +157,7 @@ pub fn App.play_beat(edit self) {
 }
 
 // A table that solves the level counts for its steps and for its heating. No other counts at all.
-spec fn is_recorded(best: Score?, before: Score?, verdict: Verdict) -> Bool {
+pub spec fn is_recorded(best: Score?, before: Score?, verdict: Verdict) -> Bool {
   :solved(score) = verdict else return best == before
   earlier = before else return best == some(score)
   best is some(now)

@@ -1,7 +1,9 @@
 // Chooses what the screen shows, and where each key goes.
 import extra/term_ui as ui
 import extra/tui { Key }
-import ./app { App }
+import ./app { App, is_recorded }
+import ./attempt
+import ./levels
 import ./screen/bench
 import ./screen/look { screen_columns, screen_rows }
 import ./screen/menu
@@ -63,6 +65,13 @@ fn press(edit app: App, key: Key) {
       and old app.page is :bench
       and old app.overlay is none
       and old app.stored is none)
+
+  // **No key gives a score that the player's own table hasn't earned.**
+  claim if app.bests != old app.bests {
+    index = old app.level_index
+    run = attempt.play(levels.all[index], app.sheets[index].steps)
+    is_recorded(app.bests[index], old app.bests[index], run.verdict)
+  }
 
   if app.overlay.take() is some(closed) {
     if closed is :quit_question and key is :char('y') { ui.quit() }

@@ -48,28 +48,59 @@ It needs a terminal of at least 80 by 24. Nothing is saved when you quit.
 To solve the first level, open it with Enter and type `-` `h` `-` Enter `l` `-`.
 
 ## What's proved
-For any level and any table:
+The proofs cover any level, any table and any key, and stop short of what's drawn. They don't rule
+out a panic.
+
+**The trap**
+- A run starts with its level's voltages, no heating, and cold clouds on their own rings.
 - After every step, each charge's trapped, combined and lost particles add up to its starting count.
 - A particle moves, combines or leaves the tube only if no hill on its way is higher than its
-  energy, which is its height plus its heat plus the shake. One that has a way out is lost.
+  energy, which is its height plus its heat plus the shake. One that has a way out is lost, by the
+  left if it has two.
 - A particle combines only if it can reach the center, and as many positive ones have combined as
-  negative ones.
-- A table counts as solved exactly when, at some step, the amount is exact and nothing is lost.
+  negative ones. Every pair that can combine does, leftmost clouds first.
+- A particle that stays trapped rests on a ring that's as low as any in its reach. Which one, if
+  there's a tie, is only tested.
+- After a step, a cloud's heat is the energy that its hottest particle had above that ring, less 1,
+  and never below 0. So no heat comes from nowhere.
+- The heating is the sum of every particle's shakes and falls.
+- A step that repeats the step above it loses nothing, and adds no heating.
 
-Also, setting a ring keeps stuck rings and shared supplies as they're wired, and opening a stored
-solution or another level changes none of your tables.
+**The verdict**
+- A table counts as solved exactly when, at some step, the amount is exact and nothing is lost. Its
+  score is that of the first such step, and no earlier step has lost a particle.
+- Any other table is told the first step that spills or combines too many, if it has one.
+
+**Your tables and scores**
+- Setting a ring changes it and those that share its supply, in that step, and nothing else. It's
+  refused just for the start, a stuck ring, or a voltage beyond 4 either way. Adding or removing a
+  step leaves the others as they are.
+- Undo goes back through every table that your edits made, and redo retraces it until the next edit.
+- Only an editing key changes a table or a best score, and not in the menu, the rules or a stored
+  solution. No key changes another level's.
+- A best score changes only when your own table solves the level. It's then the better of the old
+  and the new, for steps and for heating, so it never gets worse.
+
+## What's checked by the build
+That both stored solutions solve their level. They set the pars, but aren't known to be the best.
 
 ## What's only tested
-- Which of the rings in reach a particle settles on, how many combine, the heat that a cloud keeps
-  and the heating score. These are compared with a second, plain version of the model.
-- That the stored solutions solve their levels. The build checks that, and a test types each one in.
-  They set the pars, but aren't known to be the best.
-- Undo, the scores and stars, the keys and all that's drawn.
+- How a cloud shares itself among rings that are equally low. That's compared with a second, plain
+  version of the model (model.tests).
+- That the stored solutions keep to the wiring. A test types each one in.
+- Which key makes which edit, and where the cursor goes. Random keys are compared with a plain
+  version of the game (keys.tests).
+- The goal, the ledger, the table, the verdict and the profile's clouds, heat and dotted lines. They
+  are read from the screen and compared with the plain model (readouts.tests).
+- The `?` page, word for word, with its numbers measured on the trap (screen/rules.tests).
+- By examples: the stars that a best score earns, the menu, playing, quitting and restoring the
+  terminal. Nothing checks the colors.
 
 ## The code
 | In src/ | What it has |
 |-|-|
 | landscape, swarm, trap | The model: how far a cloud rolls, one charge's particles, and one step |
+| proofs/ | The lemmas behind the claims on a step |
 | level, levels, attempt | Wiring and goals, the levels, and judging a table |
 | sheet, app | The table with its history, and the state of the interface |
 | view, screen/, main | The keys, the drawing and the terminal |

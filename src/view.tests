@@ -69,6 +69,24 @@ test "a screen of any size can be drawn" (columns: u8, rows: u8) {
   expect player.press(first_solution).contains("Solved") == (columns >= 80 and rows >= 24)
 }
 
+test "keys leave the table alone while the terminal is too small to show it" {
+  var player = Player.new()
+  before = player.press(first_solution)
+  player.session.resize((60, 8))
+  expect player.press("c\r\r").contains("Please enlarge")
+  player.session.resize((80, 24))
+  expect player.press("") == before
+}
+
+test "q quits from a small terminal, even if the rules were open" {
+  var player = Player.new()
+  _ = player.press("?")
+  player.session.resize((60, 8))
+  expect player.press("").contains("press q to quit")
+  _ = player.press("q")
+  expect player.session.has_quit()
+}
+
 test "the ledger accounts for every particle, and gives each cloud's energy" {
   // Ring 5 drops by two volts, and the shake spills the two thirds that were on rings 3 and 4.
   screen = screen_after("{first_solution}-")

@@ -1,0 +1,40 @@
+// A key has to do what the screen led the player to expect. These tests go by the words on the
+// screen, and not by the page that the game thinks is open.
+import random
+import ./player { Player }
+
+const keyboard: List<Text> = [
+  "+", "-", "0", "\r", "x", "c", "u", "r", "j", "l", "f", "s", "n", " ", "\x1b", "?", "q", "y",
+]
+
+const sizes: List<(Int, Int)> = [(80, 24), (80, 24), (120, 40), (79, 24), (80, 23), (60, 8)]
+
+fn expect_as_shown(edit player: Player, key: Str) {
+  screen = player.press("")
+  before = player.app
+  next_screen = player.press(key)
+
+  is_asking = screen.contains("Quit?")
+  shows_own_table = screen.contains("shake heating") and not screen.contains("can't be edited")
+  if is_asking or not shows_own_table {
+    expect player.app.sheets == before.sheets and player.app.bests == before.bests
+  }
+
+  if is_asking {
+    expect player.session.has_quit() == (key == "y")
+  } else if key == "q" and (screen.contains("q quit") or screen.contains("q to quit")) {
+    has_work = before.sheets.any(sheet => sheet.is_edited())
+    expect next_screen.contains("Quit?") == has_work and player.session.has_quit() != has_work
+  } else {
+    expect not player.session.has_quit()
+  }
+}
+
+test "a key does what the screen says, and touches no table that's out of sight" (seed: u64) {
+  var player = Player.new(), rng = random.new(seed)
+  for _ in 0..100 {
+    if rng.below(4) == 0 { player.session.resize(sizes[rng.below(sizes.size)]) }
+    expect_as_shown(edit player, keyboard[rng.below(keyboard.size)])
+    if player.session.has_quit() { player = Player.new() }
+  }
+}

@@ -30,4 +30,5 @@ The game's `?` page (src/screen/rules.stet) gives the model. Besides that:
 - Stars are earned as soon as your table solves the level, and stay when you change it. A stored
   solution earns none until you type it in. A level whose two solutions are the same shows one.
 - `q` asks first if any table has been edited. Ctrl-C doesn't ask.
+- While the terminal is too small for the game, the only keys that work are those for quitting.
 - `=` and `_` work as `+` and `-`, and Delete and Backspace as `x`.

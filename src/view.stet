@@ -13,18 +13,19 @@ const beat_time = 60ms
 
 // This runs again after every key or timer, so the state changes only inside a handler.
 pub fn show(edit app: App) {
-  ui.intercept_keys(event => {
-    :key(key, :plain) = event else return false
-    press(edit app, key)
-    true
-  })
-
   if app.beat is not none and app.overlay is none and ui.every("beat", beat_time) {
     app.play_beat()
   }
 
   ui.with_size((columns, rows) => {
-    if columns < screen_columns or rows < screen_rows {
+    has_room = columns >= screen_columns and rows >= screen_rows
+    ui.intercept_keys(event => {
+      :key(key, :plain) = event else return false
+      press(edit app, key, has_room)
+      true
+    })
+
+    if not has_room {
       return ui.text(
         "Please enlarge the terminal to {screen_columns} by {screen_rows}, or press q to quit."
       )
@@ -55,13 +56,15 @@ spec fn is_editing(key: Key) -> Bool {
     or key is :char('+' | '=' | '-' | '_' | '0' | 'x' | 'c' | 'u' | 'r')
 }
 
-fn press(edit app: App, key: Key) {
+// `has_room` is false while the terminal is too small for a page, so that only quitting is offered.
+fn press(edit app: App, key: Key, has_room: Bool) {
   // **No key touches another level, takes a star away, or does what can't be taken back.**
   claim app.is_safe_after(old app) and app.can_take_back(old app)
 
   // **Only an editing key changes a table or a star,** and only while that table is on the screen.
   claim app.has_same_work(old app)
     or (is_editing(key)
+      and has_room
       and old app.page is :bench
       and old app.overlay is none
       and old app.stored is none)
@@ -73,11 +76,12 @@ fn press(edit app: App, key: Key) {
     is_recorded(app.bests[index], old app.bests[index], run.verdict)
   }
 
-  if app.overlay.take() is some(closed) {
-    if closed is :quit_question and key is :char('y') { ui.quit() }
+  if app.overlay == :quit_question or (app.overlay == :rules and has_room) {
+    if app.overlay.take() == :quit_question and key is :char('y') { ui.quit() }
     return
   }
 
+  if not has_room and key != :char('q') { return }
   match key {
     :char('?') => app.overlay = :rules
     :char('q') if app.has_work() => app.overlay = :quit_question

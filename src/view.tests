@@ -166,6 +166,10 @@ test "q asks first if there's work to lose" {
   expect busy.session.has_quit()
 }
 
+test "Ctrl-G, Shift-Tab and Ctrl-Up close the rules and the question, as any key does" {
+  expect screen_after(each("-?", "-q") + each("\x07", "\x1b[Z", "\x1b[1;5A")) == screen_after("-")
+}
+
 test "looking at the stored solutions earns nothing, and leaves the player's table alone" {
   expect screen_after("-s").contains("stored quick solution")
   expect screen_after("-s").contains("Solved in 1 step, with heating 12.")

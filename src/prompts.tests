@@ -1,6 +1,7 @@
 // A key has to do what the screen led the player to expect. These tests go by the words on the
 // screen, and not by the page that the game thinks is open.
 import random
+import extra/tui { Key, Mods }
 import ./player { Player }
 
 const keyboard: List<Text> = [
@@ -37,4 +38,18 @@ test "a key does what the screen says, and touches no table that's out of sight"
     expect_as_shown(edit player, keyboard[rng.below(keyboard.size)])
     if player.session.has_quit() { player = Player.new() }
   }
+}
+
+test "any key closes what says that it will, and does nothing else" (drawn: Key, mods: Mods) {
+  var player = Player.new()
+  behind = player.press(each("-", "-s", "-\x1b"))
+  prompt = player.press(each("?", "q"))
+  expect prompt.contains("Any key") or prompt.contains("Any other key")
+
+  key: Key = each(drawn, :char('y'), :char('c'))
+  player.session.send_event(:key(key, mods))
+  expect player.press("") == behind
+
+  is_yes = prompt.contains("Quit?") and key == :char('y') and mods is :plain
+  expect player.session.has_quit() == (is_yes or (key == :char('c') and mods is :ctrl))
 }

@@ -1,6 +1,6 @@
 // Chooses what the screen shows, and where each key goes.
 import extra/term_ui as ui
-import extra/tui { Key }
+import extra/tui { Key, Mods }
 import ./app { App, is_recorded }
 import ./attempt
 import ./levels
@@ -20,9 +20,9 @@ pub fn show(edit app: App) {
   ui.with_size((columns, rows) => {
     has_room = columns >= screen_columns and rows >= screen_rows
     ui.intercept_keys(event => {
-      :key(key, :plain) = event else return false
-      press(edit app, key, has_room)
-      true
+      :key(key, mods) = event else return false
+      press(edit app, key, mods, has_room)
+      mods is :plain  // Ctrl-C, Ctrl-L and Ctrl-Z go on to the library.
     })
 
     if not has_room {
@@ -57,13 +57,14 @@ spec fn is_editing(key: Key) -> Bool {
 }
 
 // `has_room` is false while the terminal is too small for a page, so that only quitting is offered.
-fn press(edit app: App, key: Key, has_room: Bool) {
+fn press(edit app: App, key: Key, mods: Mods, has_room: Bool) {
   // **No key touches another level, takes a star away, or does what can't be taken back.**
   claim app.is_safe_after(old app) and app.can_take_back(old app)
 
   // **Only an editing key changes a table or a star,** and only while that table is on the screen.
   claim app.has_same_work(old app)
     or (is_editing(key)
+      and mods is :plain
       and has_room
       and old app.page is :bench
       and old app.overlay is none
@@ -77,11 +78,11 @@ fn press(edit app: App, key: Key, has_room: Bool) {
   }
 
   if app.overlay == :quit_question or (app.overlay == :rules and has_room) {
-    if app.overlay.take() == :quit_question and key is :char('y') { ui.quit() }
+    if app.overlay.take() == :quit_question and key is :char('y') and mods is :plain { ui.quit() }
     return
   }
 
-  if not has_room and key != :char('q') { return }
+  if mods != :plain or (not has_room and key != :char('q')) { return }
   match key {
     :char('?') => app.overlay = :rules
     :char('q') if app.has_work() => app.overlay = :quit_question

@@ -24,6 +24,20 @@ test "a spill is pointed out, and undo takes it back" {
   expect screen_after("hh+u").contains("Not solved yet.")
 }
 
+test "combining the particles that were to be gathered is pointed out" {
+  screen = screen_after(
+    "n".repeat(5) + keys_for([
+      [0, -1, 0, 1, 0, 0, 0, 0, 0],
+      [1, 0, -1, 1, 0, 0, 0, 0, 0],
+      [0, 1, -1, 1, 0, 0, 0, 0, 0],
+      [-1, 1, 0, 0, 0, 0, 0, -1, 1],
+    ])
+  )
+
+  expect screen.contains("Get exactly 12 positives") and screen.contains("trapped    0     0")
+  expect screen.contains("Too many combine in step 4.")
+}
+
 test "a key that's refused says why, until the next key" {
   expect screen_after("+++++").contains("from -4 to +4")
   expect screen_after("{up}+").contains("The start can't be changed.")

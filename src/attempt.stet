@@ -45,6 +45,14 @@ pub fn play(level: Level, steps: [Voltages]) -> Attempt {
     }
   }
 
+  // **"Not solved yet" is never said of a run that has used up what its goal needs,** and "too
+  // many" is never said of one that hasn't.
+  claim if result.verdict is :unfinished and has_enough(level.goal, result.traps[0]) {
+    every trap in result.traps { has_enough(level.goal, trap) }
+  }
+
+  claim if result.verdict is :overshot(step) { not has_enough(level.goal, result.traps[step]) }
+
   var traps: List<Trap> = [level.trap()]
   for done, voltages in steps {
     invariant traps.size == done + 1 and traps[0] == level.trap()
@@ -76,6 +84,15 @@ pub fn play(level: Level, steps: [Voltages]) -> Attempt {
 
 spec fn adds_up(census: Census, starting_count: Int) -> Bool {
   census.on_ring.sum() + census.combined + census.lost == starting_count
+}
+
+// The particles that are still trapped could make up the goal's amount.
+spec fn has_enough(goal: Goal, trap: Trap) -> Bool {
+  match goal {
+    :gather(charge, amount) => amount <= trap.swarm(charge).trapped()
+    :combine(pairs) =>
+      0 <= pairs - trap.positive.combined() <= min(trap.positive.trapped(), trap.negative.trapped())
+  }
 }
 
 spec fn has_too_many(goal: Goal, trap: Trap) -> Bool {

@@ -42,6 +42,7 @@ pub spec fn Swarm.is_start(self, counts: [u8; ring_count]) -> Bool {
   }
 }
 
+pub spec fn Swarm.trapped(self) -> Int { @places.count(place => place is :trapped(_)) }
 pub spec fn Swarm.combined(self) -> Int { @places.count(place => place is :combined) }
 
 // The numbers that the player sees.

@@ -21,8 +21,9 @@
 The game's `?` page (src/screen/rules.stet) gives the model. Besides that:
 - A goal's amount is exact, and losing any particle spoils the run. Spare ones have to stay trapped.
 - A run is scored at the first step that meets the goal. Later steps are shown, but don't count.
-- A run that never meets the goal is told its first fault: a spill, or too many pairs. A step that
-  has both counts as a spill.
+- A run that never meets the goal is told its first fault: a spill, or too many pairs. That's more
+  than the goal asks for, or so many that too few particles are left to gather. A step that has both
+  faults counts as a spill.
 - A ring goes from -4 to +4 volts. A table may have any number of steps.
 - Editing a step leaves the later ones as they are, and a new step copies the one above it.
 - Undo and redo move the cursor to the step that they change. A new edit forgets what redo had.

@@ -78,6 +78,13 @@ pub fn play(level: Level, steps: [Voltages]) -> Attempt {
     traps.push(next)
   }
 
+  prove every trap in traps {
+    if has_everything(trap) {
+      trap.positive.trapped() + trap.positive.combined() == trap.positive.places.size
+        and trap.negative.trapped() + trap.negative.combined() == trap.negative.places.size
+    }
+  }
+
   verdict = judge(level.goal, traps)
   Attempt { traps, verdict }
 }
@@ -96,7 +103,11 @@ spec fn has_enough(goal: Goal, trap: Trap) -> Bool {
 }
 
 spec fn has_too_many(goal: Goal, trap: Trap) -> Bool {
-  goal is :combine(pairs) and trap.positive.combined() > pairs
+  match goal {
+    :gather(charge, amount) => trap.positive.combined() > 0
+      and trap.swarm(charge).places.size - trap.swarm(charge).combined() < amount
+    :combine(pairs) => trap.positive.combined() > pairs
+  }
 }
 
 // Nothing is lost, and not too many have combined, in the first `count` traps.
@@ -134,8 +145,10 @@ fn judge(goal: Goal, traps: [Trap]) -> Verdict {
   }
 
   for step, trap in traps {
+    invariant is_unspoiled(goal, traps, step)
+
     if trap.lost() > 0 { return :spilled(step) }
-    if goal is :combine(pairs) and trap.pairs() > pairs { return :overshot(step) }
+    if trap.pairs() > goal.max_pairs(trap) { return :overshot(step) }
   }
 
   :unfinished

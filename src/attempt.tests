@@ -25,6 +25,13 @@ test "the exact amount solves a level, and too few or too many don't" {
   expect verdict(:combine(8), [lifted, opened, flat]) == :overshot(2)
 }
 
+test "pairs spoil a gathering only if they leave too few" {
+  // Nine pairs combine, which leaves three positives and no negatives.
+  expect verdict(:gather(:positive, 3), [lifted, opened]) == :unfinished
+  expect verdict(:gather(:positive, 4), [lifted, opened]) == :overshot(2)
+  expect verdict(:gather(:negative, 1), [lifted, opened]) == :overshot(2)
+}
+
 test "steps after the goal is met don't count" {
   expect verdict(:combine(9), [lifted, opened, flat]) == :solved(Score { steps: 2, heating: 3 })
 }

@@ -72,6 +72,14 @@ pub fn Goal.is_met(self, trap: Trap) -> Bool {
   }
 }
 
+// The most pairs that can combine without putting the goal out of reach.
+pub fn Goal.max_pairs(self, trap: Trap) -> Size {
+  match self {
+    :gather(charge, amount) => max(trap.swarm(charge).places.size - amount, 0)
+    :combine(pairs) => pairs
+  }
+}
+
 pub spec fn has_everything(trap: Trap) -> Bool {
   every place in trap.positive.places { place is not :lost(_) }
     and every place in trap.negative.places { place is not :lost(_) }

@@ -29,6 +29,10 @@ pub fn Model.new(voltages: Voltages, positive: Counts, negative: Counts) -> Mode
   Model { voltages, clouds: clouds.filter(cloud => cloud.count > 0) }
 }
 
+pub fn Model.trapped(self, sign: Int) -> Int {
+  @clouds.filter(cloud => cloud.sign == sign).sum(cloud => cloud.count)
+}
+
 pub fn Model.lost(self, sign: Int) -> Int {
   @spills.filter(roll => roll.sign == sign).sum(roll => roll.count)
 }

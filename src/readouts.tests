@@ -46,9 +46,12 @@ fn Run.status(self) -> Text {
 
   for step, state in @states {
     if not state.spills.is_empty() { return "A cloud spills in step {step}." }
-    if @level.goal is :combine(pairs) and state.pairs > pairs {
-      return "Too many combine in step {step}."
+    has_too_many = match @level.goal {
+      :gather(charge, amount) => state.trapped(charge.sign) < amount
+      :combine(pairs) => state.pairs > pairs
     }
+
+    if has_too_many { return "Too many combine in step {step}." }
   }
 
   "Not solved yet."
@@ -82,12 +85,10 @@ fn words(line: Str, from: Size, to: Size = 80) -> Text {
 
 fn expect_counts(lines: [Str], run: Run, row: Size) {
   state = run.states[row]
-  trapped =
-    [1, -1].map(sign => state.clouds.filter(cloud => cloud.sign == sign).sum(cloud => cloud.count))
   (positive, negative) = (run.level.positive.sum(n => Int(n)), run.level.negative.sum(n => Int(n)))
   expect lines[1..5].map(line => words(line, side_column)) == [
     "start {positive}● {negative}○",
-    "trapped {trapped[0]} {trapped[1]}",
+    "trapped {state.trapped(1)} {state.trapped(-1)}",
     "combined {state.pairs} {state.pairs}",
     "lost {state.lost(1)} {state.lost(-1)}",
   ]

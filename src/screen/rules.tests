@@ -70,3 +70,10 @@ test "the page gives the whole model, with the trap's own numbers" {
 
   expect screen_after("?").words().list() == page.words().list()
 }
+
+test "the dots aren't called the energy, since they're level with hills that hold the cloud" {
+  screen = screen_after("nnnns")
+  expect screen.contains("+3      ╭────╮···················╭────╮")
+  expect screen.contains("12●     +2   2-5")
+  expect not screen_after("?").contains("its energy (····)")
+}

@@ -1,7 +1,9 @@
 // The page has to describe the trap that the player gets, so its numbers are measured on that trap.
-import ../landscape { Voltages }
+import extra/tui { Frame }
+import ../landscape { Charge, Voltages }
 import ../player { screen_after }
 import ../trap { Counts, Trap }
+import ./profile
 
 const nobody: Counts = [0; 9]
 
@@ -76,4 +78,30 @@ test "the dots aren't called the energy, since they're level with hills that hol
   expect screen.contains("+3      ╭────╮···················╭────╮")
   expect screen.contains("12●     +2   2-5")
   expect not screen_after("?").contains("its energy (····)")
+}
+
+test "by the profile's own scale, the dots are where the page says, for every energy" {
+  (charge, energy) = (each(Charge.all), each(-4..=3))
+  flat: Voltages = [charge.sign * energy; 9]
+  before = if charge is :positive {
+    Trap.new(flat, one_on(1), nobody)
+  } else {
+    Trap.new(flat, nobody, one_on(1))
+  }
+
+  var frame = Frame.new((80, profile.rows))
+  profile.draw(edit frame, profile.Picture {
+    before,
+    after: before.after(flat),
+    up: each(Charge.all),
+  })
+
+  drawing = frame.text()
+  [dotted] = drawing.lines().filter(line => line.contains("·")) else panic("one row has dots")
+  volts = dotted[..2].trim().to_int() else panic("that row is on the scale")
+  offset = charge.sign * volts - energy
+  page = screen_after("?").words().list().join(" ")
+  expect page.contains(
+    if offset == 0 { "its energy (····)" } else { "(····) is drawn {offset} higher" }
+  )
 }

@@ -11,7 +11,8 @@ const stages: List<(Text, Text)> = [
   (
     "2 Roll",
     "Energy = height + heat. A cloud rolls both ways, over every ring that's no higher "
-      + "than its energy (····). If it gets onto an end of the tube, it's lost.",
+      + "than its energy. If it gets onto an end of the tube, it's lost. Its path (····) is "
+      + "drawn 1 higher than its energy.",
   ),
   (
     "3 Combine",

@@ -57,7 +57,8 @@ test "the page gives the whole model, with the trap's own numbers" {
                than {free_jump()} volt, every cloud gains heat: the largest jump, less
                {free_jump()}.
     2 Roll     Energy = height + heat. A cloud rolls both ways, over every ring that's no higher
-               than its energy (····). If it gets onto an end of the tube, it's lost.
+               than its energy. If it gets onto an end of the tube, it's lost. Its path (····) is
+               drawn 1 higher than its energy.
     3 Combine  Of the rest, any ● and ○ that roll over ring {combining_ring()} combine in pairs (✦),
                leftmost clouds first.
     4 Settle   From left to right, each particle stops on the lowest ring that it can reach. Ties go
@@ -71,13 +72,6 @@ test "the page gives the whole model, with the trap's own numbers" {
     """
 
   expect screen_after("?").words().list() == page.words().list()
-}
-
-test "the dots aren't called the energy, since they're level with hills that hold the cloud" {
-  screen = screen_after("nnnns")
-  expect screen.contains("+3      ╭────╮···················╭────╮")
-  expect screen.contains("12●     +2   2-5")
-  expect not screen_after("?").contains("its energy (····)")
 }
 
 test "by the profile's own scale, the dots are where the page says, for every energy" {

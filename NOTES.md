@@ -6,6 +6,10 @@
 - **How does "few steps" weigh against "little heating"?** It doesn't: each has its own star, and
   they may be earned with different tables.
 - **Is a cloud whose energy equals a hill's height "enough"?** Here it is, and the cloud crosses.
+- **Should a cloud that stays put count when another shares itself out?** Clouds settle from left to
+  right, so here it counts only if it's further left. Eight that fall between a cloud of four and an
+  empty valley end as 6 and 6, but as 4 and 8 in the mirror image. Counting it on both sides would
+  be more natural, but changes the model that the levels were designed on.
 
 ## Rules that must always hold
 1. No particle appears or vanishes. For each charge, trapped, combined and lost add up to the

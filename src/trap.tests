@@ -17,6 +17,14 @@ test "odd particles go to the left, and stay there" {
   expect trap.after(wide).positive.census() == trap.positive.census()
 }
 
+test "a falling cloud makes room for one that rests on its left, but not on its right" {
+  valleys: Voltages = [0, 0, 1, -1, 0, -1, 1, 0, 0]
+  expect clouds(Trap.new(valleys, [0, 0, 0, 4, 8, 0, 0, 0, 0], nobody).after(valleys), :positive)
+    == [0, 0, 0, 6, 0, 6, 0, 0, 0]
+  expect clouds(Trap.new(valleys, [0, 0, 0, 0, 8, 4, 0, 0, 0], nobody).after(valleys), :positive)
+    == [0, 0, 0, 4, 0, 8, 0, 0, 0]
+}
+
 test "a hill that rises under a cloud splits it, and one valley merges it again" {
   deep = Trap.new([0, -2, -2, -2, 0, 0, 0, 0, 0], [0, 0, 12, 0, 0, 0, 0, 0, 0], nobody)
   halves = deep.after([0, -2, -1, -2, 0, 0, 0, 0, 0])

@@ -22,8 +22,8 @@ const stages: List<(Text, Text)> = [
   (
     "4 Settle",
     "From left to right, each particle stops on the lowest ring that it can reach. Ties "
-      + "go to the emptiest ring, then the leftmost. Each volt that it falls becomes heat "
-      + "(~), and a merged cloud is as hot as its hottest part.",
+      + "go to the ring where fewest have stopped so far in this step, then the leftmost. Each "
+      + "volt that it falls becomes heat (~), and a merged cloud is as hot as its hottest part.",
   ),
   ("5 Cool", "Every cloud sheds 1 heat."),
 ]

@@ -62,8 +62,8 @@ test "the page gives the whole model, with the trap's own numbers" {
     3 Combine  Of the rest, any ● and ○ that roll over ring {combining_ring()} combine in pairs (✦),
                leftmost clouds first.
     4 Settle   From left to right, each particle stops on the lowest ring that it can reach. Ties go
-               to the emptiest ring, then the leftmost. Each volt that it falls becomes heat (~),
-               and a merged cloud is as hot as its hottest part.
+               to the ring where fewest have stopped so far in this step, then the leftmost. Each
+               volt that it falls becomes heat (~), and a merged cloud is as hot as its hottest part.
     5 Cool     Every cloud sheds {heat_shed()} heat.
     Your heating adds up every particle's shakes and falls, including a fall to ring
     {combining_ring()} to combine. A ring marked # is stuck, and rings with the same letter move

@@ -1,5 +1,7 @@
 // All the particles of one charge. Each keeps its position in a list for the whole run, so that
 // claims can follow it from one step to the next.
+part proofs/swarm
+
 import ./landscape { Charge, Ring, Side, Sweep, Voltages, center, height, ring_count }
 
 // How much heat a cloud sheds in each step.
@@ -133,6 +135,30 @@ pub spec fn is_lowest(voltages: Voltages, charge: Charge, sweep: Sweep, ring: Ri
   }
 }
 
+// Particles settle in the order of their rings, and then of their indexes.
+spec fn is_earlier(before: [Place], other: Int, from: Int, index: Int) -> Bool {
+  before.get(other) is some(:trapped(source))
+    and (source < from or (source == from and other < index))
+}
+
+// How many have stopped on this ring by the turn of the particle at `index`, which is on `from`.
+spec fn crowd(before: [Place], after: [Place], from: Int, index: Int, ring: Ring) -> Int {
+  range_list(0, before.size).count(
+    other => is_earlier(before, other, from, index) and after.get(other) == some(:trapped(ring))
+  )
+}
+
+// In its turn, this particle's new ring was emptier than the rival, or as empty and no further
+// right.
+pub spec fn wins_tie(before: [Place], after: [Place], index: Int, rival: Ring) -> Bool {
+  opaque
+
+  before.get(index) is some(:trapped(from))
+    and after.get(index) is some(:trapped(to))
+    and (crowd(before, after, from, index, to), to)
+      <= (crowd(before, after, from, index, rival), rival)
+}
+
 // Brings each trapped particle to rest, taking the clouds from left to right.
 pub fn Swarm.settle(edit self, voltages: Voltages, charge: Charge, sweeps: Sweeps) {
   require every ring in 0..ring_count { sweeps[ring].covers(ring) }
@@ -153,14 +179,29 @@ pub fn Swarm.settle(edit self, voltages: Voltages, charge: Charge, sweeps: Sweep
     }
   }
 
+  claim every index, place in old @places {
+    every rival in 0..ring_count {
+      if place is :trapped(from)
+          and @places[index] is :trapped(to)
+          and sweeps[from].covers(rival)
+          and voltages[rival] == voltages[to] {
+        wins_tie(old @places, @places, index, rival)
+      }
+    }
+  }
+
   before = @places
   var crowds: [Size; ring_count] = [0; ring_count]
   @heat = [0; ring_count]
 
   // For each ring, the particle that has brought it the most heat so far.
   spec var hottest: [Size; ring_count] = [0; ring_count]
+  proof starts_empty(voltages, sweeps, before)
   for from in 0..ring_count {
+    invariant has_shared(voltages, sweeps, before, @places, crowds, from, 0)
+
     for index, place in before {
+      invariant has_shared(voltages, sweeps, before, @places, crowds, from, index)
       invariant every ring in 0..ring_count {
         @heat[ring] == 0
           or (hottest[ring] < before.size
@@ -170,14 +211,22 @@ pub fn Swarm.settle(edit self, voltages: Voltages, charge: Charge, sweeps: Sweep
             and @heat[ring] == sweeps[source].energy - height(voltages, charge, ring) - cooling)
       }
 
+      proof skips_one(voltages, sweeps, before, @places, crowds, from, index)
       if place != :trapped(from) { continue }
       to = resting_ring(voltages, charge, sweeps[from], crowds)
+      spec unsettled = @places
+      spec earlier_crowds = crowds
       @places[index] = :trapped(to)
       crowds[to] += 1
+      proof shares_one(
+        voltages, sweeps, before, unsettled, @places, earlier_crowds, crowds, from, index, to,
+      )
       heat = sweeps[from].energy - height(voltages, charge, to) - cooling
       spec hottest[to] = if heat > @heat[to] { index } else { hottest[to] }
       @heat[to] = max(@heat[to], heat)
     }
+
+    proof ends_cloud(voltages, sweeps, before, @places, crowds, from)
   }
 }
 
@@ -191,6 +240,11 @@ fn resting_ring(
 ) -> Ring {
   require sweep.first <= sweep.last
   claim sweep.covers(result) and is_lowest(voltages, charge, sweep, result)
+  claim every rival in 0..ring_count {
+    if sweep.covers(rival) and voltages[rival] == voltages[result] {
+      (crowds[result], result) <= (crowds[rival], rival)
+    }
+  }
 
   var best = sweep.first
   for ring in sweep.first..=sweep.last {

@@ -4,7 +4,7 @@ part proofs/trap
 import ./landscape {
   Charge, Ring, Voltages, can_leave, center, height, is_clear, is_sweep, ring_count,
 }
-import ./swarm { Place, Swarm, Sweeps }
+import ./swarm { Place, Swarm, Sweeps, wins_tie }
 
 // How many particles start on each ring.
 pub type Counts = [u8; ring_count]
@@ -120,6 +120,22 @@ spec fn Trap.rests_lowest(self, charge: Charge, next: Voltages, after: Swarm) ->
   }
 }
 
+// Of the equally low rings that it could get to, each particle took the one where fewest had
+// stopped.
+spec fn Trap.shares_out(self, charge: Charge, next: Voltages, after: Swarm) -> Bool {
+  before = @swarm(charge).places
+  every index, place in before {
+    every rival in 0..ring_count {
+      if place is :trapped(from)
+          and after.places.get(index) is some(:trapped(to))
+          and next[rival] == next[to]
+          and is_clear(next, charge, @energy(charge, from, next), from, rival) {
+        wins_tie(before, after.places, index, rival)
+      }
+    }
+  }
+}
+
 // The heat that a particle brings to the ring that it settles on: what's left of its energy, less
 // the 1 that it sheds.
 spec fn Trap.heat_brought(self, charge: Charge, next: Voltages, from: Ring, to: Ring) -> Int {
@@ -192,6 +208,10 @@ pub fn Trap.after(self, next: Voltages) -> Trap {
   claim @rests_lowest(:positive, next, result.positive)
   claim @rests_lowest(:negative, next, result.negative)
 
+  // **A cloud shares itself** among rings that are equally low.
+  claim @shares_out(:positive, next, result.positive)
+  claim @shares_out(:negative, next, result.negative)
+
   // **A cloud is as hot as its hottest part,** so no heat comes from nowhere.
   claim @keeps_heat(:positive, next, result.positive)
   claim @keeps_heat(:negative, next, result.negative)
@@ -212,8 +232,11 @@ pub fn Trap.after(self, next: Voltages) -> Trap {
   proof held_ones_cross(self, :positive, next, positive_sweeps, positive.places)
   proof held_ones_cross(self, :negative, next, negative_sweeps, negative.places)
   combine_pairs(edit positive, positive_sweeps, edit negative, negative_sweeps)
+  spec unsettled = (positive.places, negative.places)
   positive.settle(next, :positive, positive_sweeps)
   negative.settle(next, :negative, negative_sweeps)
+  proof swarm.ties_ignore_the_gone(@positive.places, unsettled.0, positive.places)
+  proof swarm.ties_ignore_the_gone(@negative.places, unsettled.1, negative.places)
 
   // Every particle has followed its sweep, and a sweep has only what its energy can get to.
   proof sweeps_keep_the_rule(self, :positive, next, positive_sweeps, positive)

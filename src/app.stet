@@ -1,11 +1,11 @@
 // The state of the interface, and what the player can do to it.
 import ./attempt { Attempt, Score, Verdict }
-import ./landscape { Charge }
+import ./landscape { Charge, Volts }
 import ./level { Level }
 import ./levels
 import ./sheet { Refusal, Sheet }
 
-pub type Edit = nudge(Int) | ground | add_step | remove_step | clear | undo | redo
+pub type Edit = nudge(Volts) | ground | add_step | remove_step | clear | undo | redo
 
 pub type Page = menu | bench
 pub type Overlay = rules | quit_question
@@ -87,6 +87,8 @@ pub fn App.attempt(self) -> Attempt { attempt.play(@level(), @sheet().steps) }
 
 // Whether a level has been solved, solved in its par of steps, and solved with its par of heating.
 pub fn App.stars(self, index: Size) -> [Bool; 3] {
+  require index < levels.all.size
+
   best = @bests[index] else return [false; 3]
   par = levels.pars[index]
   [true, best.steps <= par.steps, best.heating <= par.heating]

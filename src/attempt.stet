@@ -16,6 +16,7 @@ pub type Verdict =
 pub data Attempt { traps: List<Trap>, verdict: Verdict }
 
 pub fn play(level: Level, steps: [Voltages]) -> Attempt {
+  claim terminates
   claim result.traps.size == steps.size + 1 and result.traps[0] == level.trap()
   claim every done, voltages in steps {
     result.traps[done + 1] == result.traps[done].after(voltages)

@@ -9,6 +9,12 @@ pub type Ring = Int where 0 <= it < ring_count
 pub type Volts = Int where -max_volts <= it <= max_volts
 pub type Voltages = [Volts; ring_count]
 
+// A cloud with any more heat would cross every hill, and no shake is larger either.
+pub type Heat = Int where 0 <= it < 2 * max_volts
+
+// A height, a cloud's heat and a shake, added up.
+pub type Energy = Int where -max_volts <= it < 5 * max_volts
+
 pub table Charge | sign: Int {
   positive       | 1
   negative       | -1
@@ -27,7 +33,7 @@ pub fn height(voltages: Voltages, charge: Charge, ring: Ring) -> Volts {
 pub const end_height = 0
 
 // The rings that a cloud rolls over in one step. `exit` is the end that it spills from, if any.
-pub data Sweep { energy: Int, first: Ring, last: Ring, exit: Side? }
+pub data Sweep { energy: Energy, first: Ring, last: Ring, exit: Side? }
 
 pub fn Sweep.covers(self, ring: Ring) -> Bool { @first <= ring <= @last }
 
@@ -71,6 +77,7 @@ pub spec fn is_sweep(
 
 // Rolls a cloud both ways from its ring, until it meets a hill that's higher than its energy.
 pub fn sweep(voltages: Voltages, charge: Charge, from: Ring, heat: Size) -> Sweep {
+  require heat < 4 * max_volts
   claim is_sweep(result, voltages, charge, from, height(voltages, charge, from) + heat)
 
   energy = height(voltages, charge, from) + heat
@@ -92,7 +99,7 @@ pub fn sweep(voltages: Voltages, charge: Charge, from: Ring, heat: Size) -> Swee
 }
 
 // The heat that every cloud gains when the rings change. A ring can move one volt for free.
-pub fn shake(before: Voltages, after: Voltages) -> Size {
+pub fn shake(before: Voltages, after: Voltages) -> Heat {
   claim every ring in 0..ring_count { (after[ring] - before[ring]).abs() <= result + 1 }
   claim result == 0
     or any ring in 0..ring_count { (after[ring] - before[ring]).abs() == result + 1 }

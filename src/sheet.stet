@@ -82,8 +82,8 @@ pub fn Sheet.voltages(self, level: Level) -> Voltages {
 pub fn Sheet.move_cursor(edit self, rows: Int, rings: Int) {
   claim @steps == old @steps and @is_edit_of(old self)
 
-  @row = (@row + rows).clamp(0, @steps.size)
-  @ring = (@ring + rings).clamp(0, ring_count - 1)
+  @row += rows.clamp(-@row, @steps.size - @row)
+  @ring += rings.clamp(-@ring, ring_count - 1 - @ring)
 }
 
 // Sets the ring under the cursor.

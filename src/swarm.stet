@@ -2,7 +2,7 @@
 // claims can follow it from one step to the next.
 part proofs/swarm
 
-import ./landscape { Charge, Ring, Side, Sweep, Voltages, center, height, ring_count }
+import ./landscape { Charge, Heat, Ring, Side, Sweep, Voltages, center, height, ring_count }
 
 // How much heat a cloud sheds in each step.
 pub const cooling = 1
@@ -15,7 +15,7 @@ pub type Sweeps = [Sweep; ring_count]
 pub type Swarm {
   pub readonly places: List<Place>,
   // The particles on a ring make one cloud, and share one heat.
-  pub readonly heat: [Size; ring_count],
+  pub readonly heat: [Heat; ring_count],
 }
 
 // Returns cold clouds of these sizes.
@@ -162,6 +162,10 @@ pub spec fn wins_tie(before: [Place], after: [Place], index: Int, rival: Ring) -
 // Brings each trapped particle to rest, taking the clouds from left to right.
 pub fn Swarm.settle(edit self, voltages: Voltages, charge: Charge, sweeps: Sweeps) {
   require every ring in 0..ring_count { sweeps[ring].covers(ring) }
+  proved require every place in @places {
+    if place is :trapped(ring) { sweeps[ring].energy < landscape.max_volts }
+  }
+
   claim is_settling(old @places, @places, sweeps)
   claim @combined() == (old self).combined()
   claim every index, place in old @places {

@@ -242,8 +242,8 @@ pub fn Trap.after(self, next: Voltages) -> Trap {
   proof sweeps_keep_the_rule(self, :positive, next, positive_sweeps, positive)
   proof sweeps_keep_the_rule(self, :negative, next, negative_sweeps, negative)
 
-  heating =
-    @heating + @heat_gained(:positive, next, positive) + @heat_gained(:negative, next, negative)
+  gained = @heat_gained(:positive, next, positive) + @heat_gained(:negative, next, negative)
+  heating = Size.of(@heating + gained) else panic("no table is long enough to heat so much")
   Trap { voltages: next, positive, negative, heating }
 }
 
@@ -279,6 +279,7 @@ fn combine_pairs(edit one: Swarm, one_sweeps: Sweeps, edit other: Swarm, other_s
 
   while one.next_to_combine(one_sweeps) is some(first)
       and other.next_to_combine(other_sweeps) is some(second) {
+    decreases crossing(one.places, one_sweeps)
     invariant one.combined() + crossing(one.places, one_sweeps)
       == (old one).combined() + crossing(old one.places, one_sweeps)
     invariant other.combined() + crossing(other.places, other_sweeps)
@@ -313,6 +314,8 @@ spec fn is_combining(before: [Place], after: [Place], sweeps: Sweeps) -> Bool {
 
 // Each trapped particle gains the shake, and every volt that it falls.
 fn Trap.heat_gained(self, charge: Charge, next: Voltages, after: Swarm) -> Size {
+  require after.places.size == @swarm(charge).places.size
+  proved require @rests_lowest(charge, next, after)
   claim result == @total_cost(charge, next, after, @swarm(charge).places.size)
 
   shake = landscape.shake(@voltages, next)
@@ -329,6 +332,10 @@ fn Trap.heat_gained(self, charge: Charge, next: Voltages, after: Swarm) -> Size 
 }
 
 fn fall(voltages: Voltages, charge: Charge, from: Ring, to: Place) -> Size {
+  proved require if to is :trapped(ring) {
+    height(voltages, charge, ring) <= height(voltages, charge, from)
+  }
+
   start = height(voltages, charge, from)
   match to {
     :trapped(ring) => start - height(voltages, charge, ring)

@@ -20,7 +20,12 @@ pub fn show(app: App) {
   })
 
   row = app.sheet().row
-  percent_rolled = if app.beat is some(beat) { 100 * beat / rolling_beats } else { 100 }
+  percent_rolled = if app.beat is some(beat) {
+    100 * min(beat, rolling_beats) / rolling_beats
+  } else {
+    100
+  }
+
   picture = profile.Picture {
     before: run.traps.get(row - 1),
     after: run.traps[row],

@@ -70,6 +70,8 @@ fn draw_voltages(edit frame: Frame, y: Int, level: Level, sheet: Sheet, row: Siz
 }
 
 fn draw_outcome(edit frame: Frame, y: Int, row: Size, run: Attempt) {
+  require 0 < row < run.traps.size
+
   before = run.traps[row - 1]
   after = run.traps[row]
   draw_cost(edit frame, side_column, y, landscape.shake(before.voltages, after.voltages))

@@ -3,6 +3,7 @@ import extra/tui { Frame, Style }
 import ../landscape { Charge, Sweep }
 import ../trap { Trap }
 import ./look { side_column }
+import ./profile
 
 const first_roll_row = 6
 
@@ -42,7 +43,7 @@ fn rolls(before: Trap, after: Trap) -> List<Roll> {
       if counts[ring] == 0 { continue }
       if edit found.first_where(roll => roll.charge == charge and roll.sweep == sweep)
           is some(same) {
-        same.count += counts[ring]
+        same.count = same.count.checked_add(counts[ring]) else panic("a swarm's size fits an Int")
       } else {
         found.push(Roll { charge, sweep, count: counts[ring] })
       }
@@ -57,7 +58,7 @@ fn rolls(before: Trap, after: Trap) -> List<Roll> {
 fn draw_rolls(edit frame: Frame, all: [Roll]) {
   if all.is_empty() { return }
   frame.put(side_column + 1, first_roll_row - 1, "cloud energy  rings", look.muted)
-  room = frame.rows - first_roll_row
+  room = profile.rows - first_roll_row
   shown = if all.size > room { room - 1 } else { all.size }
   for index, roll in all.first_items(shown) {
     row = first_roll_row + index

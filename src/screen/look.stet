@@ -1,7 +1,7 @@
 // The columns, colors and notation that the profile and the table share.
 import extra/term_ui as ui
 import extra/tui { Color, Run, Style }
-import ../landscape { Charge }
+import ../landscape { Charge, ring_count }
 
 pub const screen_columns = 80
 pub const screen_rows = 24
@@ -12,8 +12,11 @@ pub const label_columns = 4
 // Where the numbers to the right of the tube begin.
 pub const side_column = 58
 
-// The first column of a ring's label. Rings -1 and 9 are the ends of the tube.
-pub fn ring_column(ring: Int) -> Int { 9 + ring * (label_columns + 1) }
+// Rings -1 and 9 are the ends of the tube.
+pub type RingOrEnd = Int where -1 <= it <= ring_count
+
+// The first column of a ring's label.
+pub fn ring_column(ring: RingOrEnd) -> Int { 9 + ring * (label_columns + 1) }
 
 pub const plain = Style {}
 pub const muted = Style { dim: true }

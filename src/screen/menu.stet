@@ -26,6 +26,8 @@ pub fn show(app: App) {
 }
 
 fn describe(app: App, index: Size) -> Text {
+  require index < levels.all.size
+
   best = app.bests[index]
   par = levels.pars[index]
   columns(

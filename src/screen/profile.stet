@@ -1,7 +1,7 @@
 // Draws the landscape of one step, how far each cloud rolled, and where it came to rest. Positive
 // clouds sit on the line, and negative ones hang under it.
 import extra/tui { Frame, Style }
-import ../landscape { Charge, Side, Voltages, center, max_volts, ring_count }
+import ../landscape { Charge, Energy, Side, Voltages, center, max_volts, ring_count }
 import ../trap { Trap }
 import ./look { label_columns, ring_column }
 
@@ -11,7 +11,9 @@ pub const rows = 2 * top + 1
 
 // `before` is none at the start. `up` is the charge whose hills point up the screen.
 // While the clouds are still rolling, `percent_rolled` is below 100.
-pub data Picture { before: Trap?, after: Trap, up: Charge, percent_rolled: Int = 100 }
+pub data Picture { before: Trap?, after: Trap, up: Charge, percent_rolled: Percent = 100 }
+
+pub type Percent = Int where 0 <= it <= 100
 
 pub fn draw(edit frame: Frame, picture: Picture) {
   for volts in -max_volts..=max_volts {
@@ -39,11 +41,15 @@ pub fn draw(edit frame: Frame, picture: Picture) {
   }
 }
 
-fn Picture.row(self, volts: Int) -> Int { top - @up.sign * volts }
+fn Picture.row(self, volts: Int) -> Int {
+  require -top <= volts <= top
+
+  top - @up.sign * volts
+}
 
 // The row just clear of every hill that this energy can cross. An energy that's off the scale is
 // drawn at its edge.
-fn Picture.cloud_row(self, charge: Charge, energy: Int) -> Int {
+fn Picture.cloud_row(self, charge: Charge, energy: Energy) -> Int {
   @row(charge.sign * min(energy + 1, top))
 }
 
@@ -95,7 +101,8 @@ fn Picture.draw_rolling(self, edit frame: Frame, before: Trap, charge: Charge) {
   sweeps = before.sweeps(charge, @after.voltages)
   for index, place in before.swarm(charge).places {
     :trapped(from) = place else continue
-    to = match @after.swarm(charge).places[index] {
+    destination = @after.swarm(charge).places.get(index) else panic("a step keeps every particle")
+    to = match destination {
       :trapped(ring) => ring
       :combined => center
       :lost(side) => end_ring(side)

@@ -157,6 +157,10 @@ fn judge(goal: Goal, traps: [Trap]) -> Verdict {
 
 // The steps of the level's quick sequence, and the heating of its gentle one.
 pub fn par(level: Level) -> Score {
+  for voltages in [level.start] + level.quick + level.gentle {
+    if not level.allows(voltages) { panic("a stored sequence breaks the wiring") }
+  }
+
   :solved(quick) = play(level, level.quick).verdict else panic("the quick sequence fails")
   :solved(gentle) = play(level, level.gentle).verdict else panic("the gentle sequence fails")
   Score { steps: quick.steps, heating: gentle.heating }

@@ -247,5 +247,6 @@ pub const all: List<Level> = [
   },
 ]
 
-// This plays the stored sequences at build time, so a level that they don't solve stops the build.
+// This plays the stored sequences at build time, so one that doesn't solve its level, or that a
+// player couldn't type in, stops the build.
 pub const pars: List<Score> = all.map(level => attempt.par(level))

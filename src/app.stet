@@ -36,6 +36,19 @@ pub type App {
   claim @sheets.size == levels.all.size and @bests.size == levels.all.size
   claim @level_index < levels.all.size
 
+  // **No method loses work,** whether a key calls it, a timer or anything else.
+  claim every method {
+    every index, before in old @sheets {
+      now = @sheets[index]
+      if index == old @level_index {
+        is_no_worse(@bests[index], (old @bests)[index])
+          and (now.is_edit_of(before) or now.is_undo_of(before) or now.is_redo_of(before))
+      } else {
+        now == before and @bests[index] == (old @bests)[index]
+      }
+    }
+  }
+
 // Only the level that was open can have changed, and its best scores are no worse.
 pub spec fn App.is_safe_after(self, before: App) -> Bool {
   every index in 0..levels.all.size {
@@ -88,6 +101,9 @@ pub fn App.attempt(self) -> Attempt { attempt.play(@level(), @sheet().steps) }
 // Whether a level has been solved, solved in its par of steps, and solved with its par of heating.
 pub fn App.stars(self, index: Size) -> [Bool; 3] {
   require index < levels.all.size
+  claim result[0] == (@bests[index] is not none)
+  claim result[1] == (@bests[index] is some(mine) and mine.steps <= levels.pars[index].steps)
+  claim result[2] == (@bests[index] is some(mine) and mine.heating <= levels.pars[index].heating)
 
   best = @bests[index] else return [false; 3]
   par = levels.pars[index]

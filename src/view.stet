@@ -56,25 +56,38 @@ spec fn is_editing(key: Key) -> Bool {
     or key is :char('+' | '=' | '-' | '_' | '0' | 'x' | 'c' | 'u' | 'r')
 }
 
+// The player's own table is in sight, and the key has no modifier.
+spec fn reaches_table(app: App, mods: Mods, has_room: Bool) -> Bool {
+  mods is :plain and has_room and app.page is :bench and app.overlay is none and app.stored is none
+}
+
 // `has_room` is false while the terminal is too small for a page, so that only quitting is offered.
 fn press(edit app: App, key: Key, mods: Mods, has_room: Bool) {
   // **No key touches another level, takes a star away, or does what can't be taken back.**
   claim app.is_safe_after(old app) and app.can_take_back(old app)
 
   // **Only an editing key changes a table or a star,** and only while that table is on the screen.
-  claim app.has_same_work(old app)
-    or (is_editing(key)
-      and mods is :plain
-      and has_room
-      and old app.page is :bench
-      and old app.overlay is none
-      and old app.stored is none)
+  claim app.has_same_work(old app) or (is_editing(key) and reaches_table(old app, mods, has_room))
 
   // **No key gives a score that the player's own table hasn't earned.**
   claim if app.bests != old app.bests {
     index = old app.level_index
     run = attempt.play(levels.all[index], app.sheets[index].steps)
     is_recorded(app.bests[index], old app.bests[index], run.verdict)
+  }
+
+  // **The history is always in reach:** on the player's own table, u undoes and r redoes.
+  claim if reaches_table(old app, mods, has_room) {
+    now = app.sheets[old app.level_index]
+    earlier = (old app.sheets)[old app.level_index]
+    (key != :char('u') or now.is_undo_of(earlier))
+      and (key != :char('r') or now.is_redo_of(earlier))
+  }
+
+  // **Work isn't thrown away without a yes.** Ctrl-C is the library's, and doesn't ask.
+  claim before ui.quit() {
+    (old app.overlay == :quit_question and key == :char('y'))
+      or every sheet in old app.sheets { sheet.past().size == 0 and sheet.future().size == 0 }
   }
 
   if app.overlay == :quit_question or (app.overlay == :rules and has_room) {

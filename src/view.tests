@@ -1,3 +1,4 @@
+import extra/tui { Color }
 import ./levels
 import ./player { Player, keys_for, screen_after }
 
@@ -62,6 +63,21 @@ test "the cursor is shown on the cell that a key changes, and on the level that 
   expect ui.highlighted_text(player.frame()).lines().last()?.trim() == "+3"
   _ = player.press("{escape}jj")
   expect ui.highlighted_text(player.frame()).trim().starts_with("3  Two into one")
+}
+
+// The colors in which this text is drawn after these keys.
+fn colors_of(keys: Str, text: Str) -> List<Color> {
+  var player = Player.new()
+  _ = player.press(keys)
+  runs = player.frame().runs().flat_map(line => line.filter(run => run.text.contains(text)))
+  Set.of(runs.map(run => run.style.color)).keys()
+}
+
+test "each charge has one color everywhere, success is green and faults are red" {
+  both_charges = "nnnnnnss" + each("", "f", "j", "k")
+  expect colors_of(both_charges, "●") == [:yellow] and colors_of(both_charges, "○") == [:cyan]
+  expect colors_of(first_solution, each("Solved", "solved", "★")) == [:green]
+  expect colors_of("hh+", each("spills", "12 lost")) == [:red]
 }
 
 test "each level keeps its own table" {

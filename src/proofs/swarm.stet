@@ -64,10 +64,6 @@ proof fn skips_one(
   claim if before[index] != :trapped(from) {
     has_shared(voltages, sweeps, before, after, crowds, from, index + 1)
   }
-
-  if before[index] != :trapped(from) {
-    same_crowd(before, after, from, index, after, from, index + 1)
-  }
 }
 
 proof fn ends_cloud(
@@ -80,8 +76,6 @@ proof fn ends_cloud(
 ) {
   require has_shared(voltages, sweeps, before, after, crowds, from, before.size)
   claim has_shared(voltages, sweeps, before, after, crowds, from + 1, 0)
-
-  same_crowd(before, after, from, before.size, after, from + 1, 0)
 }
 
 proof fn shares_one(
@@ -144,12 +138,6 @@ pub proof fn ties_ignore_the_gone(before: [Place], held: [Place], after: [Place]
   claim every index in 0..before.size {
     every rival in 0..ring_count {
       wins_tie(before, after, index, rival) == wins_tie(held, after, index, rival)
-    }
-  } by {
-    if before[index] is :trapped(from) {
-      prove every ring in 0..ring_count {
-        crowd(before, after, from, index, ring) == crowd(held, after, from, index, ring)
-      }
     }
   }
 }

@@ -85,14 +85,6 @@ proof fn comes_to_rest(trap: Trap, charge: Charge, next: Voltages, settled: Trap
   require trap.rests_lowest(charge, next, settled.swarm(charge))
   require trap.explains_heat(charge, next, settled.swarm(charge))
   claim settled.is_at_rest(charge)
-
-  prove every index, place in trap.swarm(charge).places {
-    if place is :trapped(from)
-        and settled.swarm(charge).places[index] is :trapped(to)
-        and settled.energy(charge, to, next) <= trap.energy(charge, from, next) {
-      is_snug(next, charge, settled.energy(charge, to, next), to)
-    }
-  }
 }
 
 proof fn stays_at_rest(settled: Trap, charge: Charge, after: Swarm) {

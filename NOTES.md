@@ -10,6 +10,10 @@
   right, so here it counts only if it's further left. Eight that fall between a cloud of four and an
   empty valley end as 6 and 6, but as 4 and 8 in the mirror image. Counting it on both sides would
   be more natural, but changes the model that the levels were designed on.
+- **Should a par be the best that's known?** It's what the stored solution scores, and five can be
+  beaten: heating 15 on level 6, 0 on level 11, 33 on level 14 and 2 on level 15, which can also be
+  solved in 4 steps. Storing those would make their stars harder.
+- **Should Ctrl-C ask before it drops the tables, as `q` does?** Here it quits at once.
 
 ## Rules that must always hold
 1. No particle appears or vanishes. For each charge, trapped, combined and lost add up to the
@@ -34,6 +38,6 @@ The game's `?` page (src/screen/rules.stet) gives the model. Besides that:
 - A cloud that could leave by either end is shown leaving by the left.
 - Stars are earned as soon as your table solves the level, and stay when you change it. A stored
   solution earns none until you type it in. A level whose two solutions are the same shows one.
-- `q` asks first if any table has been edited. Ctrl-C doesn't ask.
+- `q` asks first if any table has been edited.
 - While the terminal is too small for the game, the only keys that work are those for quitting.
 - `=` and `_` work as `+` and `-`, and Delete and Backspace as `x`.

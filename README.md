@@ -48,8 +48,7 @@ It needs a terminal of at least 80 by 24. Nothing is saved when you quit.
 To solve the first level, open it with Enter and type `-` `h` `-` Enter `l` `-`.
 
 ## What's proved
-The proofs cover any level, any table and any key, and stop short of what's drawn. They don't rule
-out a panic.
+The proofs cover any level, any table and any key, and stop short of what's drawn.
 
 **The trap**
 - A run starts with its level's voltages, no heating, and cold clouds on their own rings.
@@ -59,8 +58,8 @@ out a panic.
   left if it has two.
 - A particle combines only if it can reach the center, and as many positive ones have combined as
   negative ones. Every pair that can combine does, leftmost clouds first.
-- A particle that stays trapped rests on a ring that's as low as any in its reach. Which one, if
-  there's a tie, is only tested.
+- A particle that stays trapped rests on a ring that's as low as any in its reach. A tie goes to
+  the ring where fewest of its charge have stopped so far in that step, and then to the leftmost.
 - After a step, a cloud's heat is the energy that its hottest particle had above that ring, less 1,
   and never below 0. So no heat comes from nowhere.
 - The heating is the sum of every particle's shakes and falls.
@@ -69,32 +68,42 @@ out a panic.
 **The verdict**
 - A table counts as solved exactly when, at some step, the amount is exact and nothing is lost. Its
   score is that of the first such step, and no earlier step has lost a particle.
-- Any other table is told the first step that spills or combines too many, if it has one.
+- Any other table is told the first step that spills or combines too many, if it has one. If the
+  level starts with enough particles, a run is never just unfinished once too few are left for the
+  goal. Whether the rings can still bring them there isn't judged.
 
 **Your tables and scores**
 - Setting a ring changes it and those that share its supply, in that step, and nothing else. It's
   refused just for the start, a stuck ring, or a voltage beyond 4 either way. Adding or removing a
   step leaves the others as they are.
-- Undo goes back through every table that your edits made, and redo retraces it until the next edit.
+- `u` goes back through every table that led to this one, and `r` retraces them until the next edit.
 - Only an editing key changes a table or a best score, and not in the menu, the rules or a stored
-  solution. No key changes another level's.
+  solution, or while the terminal is found to be too small. No key changes another level's.
 - A best score changes only when your own table solves the level. It's then the better of the old
   and the new, for steps and for heating, so it never gets worse.
+- A level has one star if it has a best score, and one more for each best that's at or under par.
+- Once a table has been edited, no key of the game's quits but `y` at the question. Ctrl-C is the
+  terminal library's, and quits at once.
+
+**Crashes**
+- No index or sum in the game's own code goes out of range, apart from a counter that no table is
+  long enough to overflow, and working out a table always ends. That leaves the libraries, and the
+  calls of `panic`, which say what they assume.
 
 ## What's checked by the build
-That both stored solutions solve their level. They set the pars, but aren't known to be the best.
+That both stored solutions solve their level, and keep to its wiring. They set the pars, some of
+which can be beaten.
 
 ## What's only tested
-- How a cloud shares itself among rings that are equally low. That's compared with a second, plain
-  version of the model (model.tests).
-- That the stored solutions keep to the wiring. A test types each one in.
-- Which key makes which edit, and where the cursor goes. Random keys are compared with a plain
-  version of the game (keys.tests).
+- That the trap agrees with a second, plain version of the model (model.tests).
+- Which key makes which edit, apart from `u` and `r`, and where the cursor goes. Random keys are
+  compared with a plain version of the game (keys.tests).
+- Finding that the terminal is too small, and that keys do what the screen offers (prompts.tests).
 - The goal, the ledger, the table, the verdict and the profile's clouds, heat and dotted lines. They
   are read from the screen and compared with the plain model (readouts.tests).
 - The `?` page, word for word, with its numbers measured on the trap (screen/rules.tests).
-- By examples: the stars that a best score earns, the menu, playing, quitting and restoring the
-  terminal. Nothing checks the colors.
+- By examples: the pars, the menu, playing, restoring the terminal, and the colors of the charges
+  and the verdicts.
 
 ## The code
 | In src/ | What it has |

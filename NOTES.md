@@ -1,19 +1,8 @@
 # Notes
 
 ## Open questions about the spec
-- **Should progress be saved?** The spec doesn't ask for it, so the program touches no file. Tables
-  and stars last until you quit, and every level is open from the start.
-- **How does "few steps" weigh against "little heating"?** It doesn't: each has its own star, and
-  they may be earned with different tables.
-- **Is a cloud whose energy equals a hill's height "enough"?** Here it is, and the cloud crosses.
-- **Should a cloud that stays put count when another shares itself out?** Clouds settle from left to
-  right, so here it counts only if it's further left. Eight that fall between a cloud of four and an
-  empty valley end as 6 and 6, but as 4 and 8 in the mirror image. Counting it on both sides would
-  be more natural, but changes the model that the levels were designed on.
-- **Should a par be the best that's known?** It's what the stored solution scores, and five can be
-  beaten: heating 15 on level 6, 0 on level 11, 33 on level 14 and 2 on level 15, which can also be
-  solved in 4 steps. Storing those would make their stars harder.
-- **Should Ctrl-C ask before it drops the tables, as `q` does?** Here it quits at once.
+- **Should a game that ends with a failed save exit with an error code?** The ticket only asks it to
+  say so on standard error, so the code is the same as after a good save.
 
 ## Rules that must always hold
 1. No particle appears or vanishes. For each charge, trapped, combined and lost add up to the
@@ -22,8 +11,13 @@
 3. Particles combine only in the center, one positive with one negative.
 4. Every level comes with a stored sequence that solves it, and that I could type in myself.
 5. I'm told that a level is solved exactly when my table meets its goal.
-6. I never lose my table by accident: every edit can be undone, and looking at a stored sequence or
-   at another level leaves it alone.
+6. I never lose my table by accident: every edit can be undone, and looking at a stored sequence,
+   at a record or another level leaves it alone.
+7. When I come back, every table, undo, redo, record and star is as I left it, unless I was told
+   that it wasn't saved. Killing the game loses at most the last second, and never breaks the save.
+8. Every star is backed by a record that I can look at and that earns it, and a record is only
+   replaced by a better one.
+9. Every table, typed, brought back or loaded, keeps to its level's wiring and to -4 to +4 volts.
 
 ## Other rules that a player would notice
 The game's `?` page (src/screen/rules.stet) gives the model. Besides that:
@@ -36,8 +30,25 @@ The game's `?` page (src/screen/rules.stet) gives the model. Besides that:
 - Editing a step leaves the later ones as they are, and a new step copies the one above it.
 - Undo and redo move the cursor to the step that they change. A new edit forgets what redo had.
 - A cloud that could leave by either end is shown leaving by the left.
-- Stars are earned as soon as your table solves the level, and stay when you change it. A stored
-  solution earns none until you type it in. A level whose two solutions are the same shows one.
-- `q` asks first if any table has been edited.
+- Every level is open from the start. Its pars are what its stored solutions score, even where they
+  can be beaten.
+- A stored solution earns nothing until you type it in. A level whose two solutions are the same
+  shows one.
+- A level's two records are taken from your own table whenever it solves the level, and cut after
+  the solving step. One is for fewest steps, with ties going to less heating, and one for least
+  heating, with ties going to fewer steps. A tie on both keeps the older one. Best scores and stars
+  are what the records score.
+- `b` from a stored solution goes to the first record, and `s` from a record to the quick solution.
+  With no record, `b` only says so. Enter on a stored solution does nothing.
+- Enter on a record is one edit, and puts the cursor on step 1. If the record is already your table,
+  the history and the cursor are untouched.
+- The game starts on the list, with the level that was chosen. Cursors and the flip aren't saved.
+- A save is damaged if its bytes have changed, if any table in it or in its history couldn't have
+  been typed on its level, or if its records aren't ones that the game could have kept.
+- A failed save is tried again after each key, and on quitting.
+- `q` saves first, and asks only if edits would still be lost. Choosing a level isn't an edit.
+  Ctrl-C never asks.
+- If the folder is removed or replaced during play, the next save makes it and claims it again. That
+  save fails if another game is using the new folder, or has saved in it.
 - While the terminal is too small for the game, the only keys that work are those for quitting.
 - `=` and `_` work as `+` and `-`, and Delete and Backspace as `x`.

@@ -1,8 +1,9 @@
 // The state of the interface, and what the player can do to it.
-import ./attempt { Attempt, Score, Verdict }
+import ./attempt { Attempt, Score }
 import ./landscape { Charge, Volts }
 import ./level { Level }
 import ./levels
+import ./record { Record, Records, is_no_worse, is_recorded }
 import ./sheet { Refusal, Sheet }
 
 pub type Edit = nudge(Volts) | ground | add_step | remove_step | clear | undo | redo
@@ -19,9 +20,9 @@ pub const rolling_beats = 8
 const resting_beats = 8
 
 pub type App {
-  // Each level's table, and its fewest steps and least heating, which may be from different tables.
+  // Each level's table, and its records if it has been solved.
   pub readonly sheets: List<Sheet>,
-  pub readonly bests: List<Score?>,
+  pub readonly records: List<Records?>,
   pub readonly level_index: Size = 0,
   pub readonly stored: Stored? = none,
   // How long the cursor's step has been playing.
@@ -33,7 +34,7 @@ pub type App {
   // Why the last key did nothing.
   pub refusal: Refusal? = none,
 }
-  claim @sheets.size == levels.all.size and @bests.size == levels.all.size
+  claim @sheets.size == levels.all.size and @records.size == levels.all.size
   claim @level_index < levels.all.size
 
   // **No method loses work,** whether a key calls it, a timer or anything else.
@@ -41,33 +42,28 @@ pub type App {
     every index, before in old @sheets {
       now = @sheets[index]
       if index == old @level_index {
-        is_no_worse(@bests[index], (old @bests)[index])
+        is_no_worse(@records[index], (old @records)[index])
           and (now.is_edit_of(before) or now.is_undo_of(before) or now.is_redo_of(before))
       } else {
-        now == before and @bests[index] == (old @bests)[index]
+        now == before and @records[index] == (old @records)[index]
       }
     }
   }
 
-// Only the level that was open can have changed, and its best scores are no worse.
+// Only the level that was open can have changed, and its records are no worse.
 pub spec fn App.is_safe_after(self, before: App) -> Bool {
   every index in 0..levels.all.size {
     if index == before.level_index {
-      is_no_worse(@bests[index], before.bests[index])
+      is_no_worse(@records[index], before.records[index])
     } else {
-      @sheets[index] == before.sheets[index] and @bests[index] == before.bests[index]
+      @sheets[index] == before.sheets[index] and @records[index] == before.records[index]
     }
   }
 }
 
-spec fn is_no_worse(now: Score?, before: Score?) -> Bool {
-  earlier = before else return true
-  now is some(best) and best.steps <= earlier.steps and best.heating <= earlier.heating
-}
-
-// Every table, its history and its best scores are as they were. A cursor may have moved.
+// Every table, its history and its records are as they were. A cursor may have moved.
 pub spec fn App.has_same_work(self, before: App) -> Bool {
-  @bests == before.bests and every index in 0..levels.all.size {
+  @records == before.records and every index in 0..levels.all.size {
     @sheets[index].steps == before.sheets[index].steps
       and @sheets[index].is_edit_of(before.sheets[index])
   }
@@ -81,11 +77,11 @@ pub spec fn App.can_take_back(self, before: App) -> Bool {
 }
 
 pub fn App.new() -> App {
-  claim every best in result.bests { best is none }
+  claim every records in result.records { records is none }
 
   App {
     sheets: levels.all.map(level => Sheet.new([level.start])),
-    bests: List.filled(levels.all.size, none),
+    records: List.filled(levels.all.size, none),
   }
 }
 
@@ -98,14 +94,24 @@ pub fn App.sheet(self) -> read Sheet {
 
 pub fn App.attempt(self) -> Attempt { attempt.play(@level(), @sheet().steps) }
 
+// A level's fewest steps and least heating, which may be from different tables.
+pub fn App.best(self, index: Size) -> Score? {
+  require index < levels.all.size
+
+  @records[index].map(records => records.best())
+}
+
 // Whether a level has been solved, solved in its par of steps, and solved with its par of heating.
 pub fn App.stars(self, index: Size) -> [Bool; 3] {
   require index < levels.all.size
-  claim result[0] == (@bests[index] is not none)
-  claim result[1] == (@bests[index] is some(mine) and mine.steps <= levels.pars[index].steps)
-  claim result[2] == (@bests[index] is some(mine) and mine.heating <= levels.pars[index].heating)
+  claim result[0] == (@records[index] is not none)
+  claim result[1]
+    == (@records[index] is some(mine) and mine.fewest_steps.score.steps <= levels.pars[index].steps)
+  claim result[2]
+    == (@records[index] is some(mine)
+      and mine.least_heating.score.heating <= levels.pars[index].heating)
 
-  best = @bests[index] else return [false; 3]
+  best = @best(index) else return [false; 3]
   par = levels.pars[index]
   [true, best.steps <= par.steps, best.heating <= par.heating]
 }
@@ -128,7 +134,7 @@ pub fn App.choose_level(edit self, index: Int) {
 
 // Goes from the player's table to the quick sequence, then to the gentle one, and then back.
 pub fn App.show_next_stored(edit self) {
-  claim @sheets == old @sheets and @bests == old @bests
+  claim @sheets == old @sheets and @records == old @records
 
   level = @level()
   @stored = match @stored?.kind {
@@ -174,15 +180,6 @@ pub fn App.play_beat(edit self) {
   }
 }
 
-// A table that solves the level counts for its steps and for its heating. No other counts at all.
-pub spec fn is_recorded(best: Score?, before: Score?, verdict: Verdict) -> Bool {
-  :solved(score) = verdict else return best == before
-  earlier = before else return best == some(score)
-  best is some(now)
-    and now.steps == min(earlier.steps, score.steps)
-    and now.heating == min(earlier.heating, score.heating)
-}
-
 pub fn App.change(edit self, change: Edit) {
   // A stored sequence can't be edited, and earns no stars.
   claim if old @stored is not none { identical(self, old self) }
@@ -190,8 +187,9 @@ pub fn App.change(edit self, change: Edit) {
 
   // **Stars are earned by the player's own table,** as soon as it solves its level.
   claim if old @stored is none {
-    run = attempt.play(levels.all[@level_index], @sheets[@level_index].steps)
-    is_recorded(@bests[@level_index], old @bests[@level_index], run.verdict)
+    steps = @sheets[@level_index].steps
+    run = attempt.play(levels.all[@level_index], steps)
+    is_recorded(@records[@level_index], old @records[@level_index], steps, run.verdict)
   }
 
   if @stored is not none { return }
@@ -199,12 +197,8 @@ pub fn App.change(edit self, change: Edit) {
     @refusal = reason
   }
 
-  if @attempt().verdict is :solved(score) {
-    best = @bests[@level_index] else score
-    @bests[@level_index] = Score {
-      steps: min(best.steps, score.steps),
-      heating: min(best.heating, score.heating),
-    }
+  if Record.of(@level(), @sheet().steps) is some(new) {
+    record.keep_better(edit @records[@level_index], new)
   }
 }
 

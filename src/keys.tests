@@ -108,15 +108,37 @@ fn Table.change(edit self, level: Level, key: Str) {
   }
 }
 
+// A table that has solved its level, as far as the step that did.
+data Solution { steps: List<Voltages>, heating: Size }
+
 data Game {
   tables: List<Table>,
-  bests: List<Score?>,
+  // For each level, every solution so far, oldest first.
+  solutions: List<List<Solution>>,
   level: Int = 0,
   // The stored solution that's shown, and then any that are still to come.
   stored: List<Table> = [],
   is_in_menu: Bool = false,
   is_in_rules: Bool = false,
   is_flipped: Bool = false,
+}
+
+// The tables with the fewest steps and the least heating. The sorts are stable, so the oldest wins.
+fn Game.records(self, level: Int) -> List<List<Voltages>> {
+  all = @solutions[level]
+  if all.is_empty() { return [] }
+  [
+    all.sorted_by(each => each.heating).sorted_by(each => each.steps.size)[0].steps,
+    all.sorted_by(each => each.steps.size).sorted_by(each => each.heating)[0].steps,
+  ]
+}
+
+fn Game.best(self, level: Int) -> Score? {
+  all = @solutions[level]
+  Score {
+    steps: try all.map(each => each.steps.size).min(),
+    heating: try all.map(each => each.heating).min(),
+  }
 }
 
 fn Game.press(edit self, key: Str) {
@@ -147,11 +169,8 @@ fn Game.play(edit self, key: Str) {
       @tables[@level].move(key)
       @tables[@level].change(level, key)
       if attempt.play(level, @tables[@level].steps).verdict is :solved(score) {
-        best = @bests[@level] else score
-        @bests[@level] = Score {
-          steps: min(best.steps, score.steps),
-          heating: min(best.heating, score.heating),
-        }
+        steps = copy @tables[@level].steps[..score.steps]
+        @solutions[@level].push_unique(Solution { steps, heating: score.heating })
       }
     }
   }
@@ -163,7 +182,16 @@ fn press_both(edit player: Player, edit game: Game, key: Str) {
 
   app = player.app
   shown = game.stored.first() else game.tables[game.level]
-  expect app.level_index == game.level and app.bests == game.bests
+  expect app.level_index == game.level
+  for level, records in app.records {
+    tables: List<List<Voltages>> = match records {
+      some(kept) => [kept.fewest_steps.steps, kept.least_heating.steps]
+      none => []
+    }
+
+    expect tables == game.records(level) and app.best(level) == game.best(level)
+  }
+
   expect app.sheets.map(sheet => sheet.steps) == game.tables.map(each => each.steps)
   expect app.sheet().steps == shown.steps
   expect app.sheet().row == shown.row and app.sheet().ring == shown.ring
@@ -181,7 +209,7 @@ test "every key does what it does in the plain game" (seed: u64) {
   var player = Player.new(), rng = random.new(seed)
   var game = Game {
     tables: levels.all.map(level => Table { steps: [level.start] }),
-    bests: List.filled(15, none),
+    solutions: List.filled(15, []),
   }
 
   // Random keys seldom earn a star, so start by typing in a solution.
@@ -190,7 +218,7 @@ test "every key does what it does in the plain game" (seed: u64) {
     press_both(edit player, edit game, "{key}")
   }
 
-  expect game.bests[game.level] is not none
+  expect game.best(game.level) is not none
 
   for _ in 0..200 {
     press_both(edit player, edit game, keyboard[rng.below(keyboard.size)])

@@ -18,7 +18,7 @@ fn expect_as_shown(edit player: Player, key: Str) {
   is_asking = screen.contains("Quit?")
   shows_own_table = screen.contains("shake heating") and not screen.contains("can't be edited")
   if is_asking or not shows_own_table {
-    expect player.app.sheets == before.sheets and player.app.bests == before.bests
+    expect player.app.sheets == before.sheets and player.app.records == before.records
   }
 
   if is_asking {

@@ -1,9 +1,10 @@
 // Chooses what the screen shows, and where each key goes.
 import extra/term_ui as ui
 import extra/tui { Key, Mods }
-import ./app { App, is_recorded }
+import ./app { App }
 import ./attempt
 import ./levels
+import ./record { is_recorded }
 import ./screen/bench
 import ./screen/look { screen_columns, screen_rows }
 import ./screen/menu
@@ -69,11 +70,11 @@ fn press(edit app: App, key: Key, mods: Mods, has_room: Bool) {
   // **Only an editing key changes a table or a star,** and only while that table is on the screen.
   claim app.has_same_work(old app) or (is_editing(key) and reaches_table(old app, mods, has_room))
 
-  // **No key gives a score that the player's own table hasn't earned.**
-  claim if app.bests != old app.bests {
+  // **No key gives a record that the player's own table hasn't earned.**
+  claim if app.records != old app.records {
     index = old app.level_index
     run = attempt.play(levels.all[index], app.sheets[index].steps)
-    is_recorded(app.bests[index], old app.bests[index], run.verdict)
+    is_recorded(app.records[index], old app.records[index], app.sheets[index].steps, run.verdict)
   }
 
   // **The history is always in reach:** on the player's own table, u undoes and r redoes.

@@ -28,7 +28,7 @@ pub fn show(app: App) {
 fn describe(app: App, index: Size) -> Text {
   require index < levels.all.size
 
-  best = app.bests[index]
+  best = app.best(index)
   par = levels.pars[index]
   columns(
     "{index + 1}",

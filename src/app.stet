@@ -1,6 +1,6 @@
 // The state of the interface, and what the player can do to it.
 import ./attempt { Attempt, Score }
-import ./landscape { Charge, Volts }
+import ./landscape { Charge, Voltages, Volts }
 import ./level { Level }
 import ./levels
 import ./record { Record, Records, is_no_worse, is_recorded }
@@ -11,9 +11,11 @@ pub type Edit = nudge(Volts) | ground | add_step | remove_step | clear | undo | 
 pub type Page = menu | bench
 pub type Overlay = rules | quit_question
 
-// A stored sequence that's on the screen in place of the player's table.
-pub data Stored { kind: StoredKind, sheet: Sheet }
+// A stored sequence or a record that's on the screen in place of the player's table.
+pub data Exhibit { kind: ExhibitKind, sheet: Sheet }
+pub type ExhibitKind = stored(StoredKind) | record(RecordKind)
 pub type StoredKind = quick | gentle
+pub type RecordKind = fewest_steps | least_heating | both
 
 // When a table is played, the clouds of each step roll for some beats, and then rest for some.
 pub const rolling_beats = 8
@@ -24,7 +26,7 @@ pub type App {
   pub readonly sheets: List<Sheet>,
   pub readonly records: List<Records?>,
   pub readonly level_index: Size = 0,
-  pub readonly stored: Stored? = none,
+  pub readonly exhibit: Exhibit? = none,
   // How long the cursor's step has been playing.
   pub readonly beat: Size? = none,
   pub page: Page = :menu,
@@ -89,7 +91,7 @@ pub fn App.level(self) -> read Level { levels.all[@level_index] }
 
 // The table that's on the screen.
 pub fn App.sheet(self) -> read Sheet {
-  if @stored is some(shown) { shown.sheet } else { @sheets[@level_index] }
+  if @exhibit is some(shown) { shown.sheet } else { @sheets[@level_index] }
 }
 
 pub fn App.attempt(self) -> Attempt { attempt.play(@level(), @sheet().steps) }
@@ -129,7 +131,7 @@ pub fn App.choose_level(edit self, index: Int) {
   claim @sheets == old @sheets
 
   @level_index = index.floor_mod(levels.all.size)
-  @stored = none
+  @exhibit = none
 }
 
 // Goes from the player's table to the quick sequence, then to the gentle one, and then back.
@@ -137,22 +139,42 @@ pub fn App.show_next_stored(edit self) {
   claim @sheets == old @sheets and @records == old @records
 
   level = @level()
-  @stored = match @stored?.kind {
-    none => Stored { kind: :quick, sheet: Sheet.new(level.quick) }
-    some(:quick) if level.gentle != level.quick => Stored {
-      kind: :gentle,
-      sheet: Sheet.new(level.gentle),
-    }
-    some(_) => none
+  match @exhibit?.kind {
+    none | some(:record(_)) => @show(:stored(:quick), level.quick)
+    some(:stored(:quick)) if level.gentle != level.quick => @show(:stored(:gentle), level.gentle)
+    some(:stored(_)) => @exhibit = none
   }
 }
 
+// Goes to the record for steps, then to the one for heating if that's another table, and then back.
+pub fn App.show_next_record(edit self) {
+  claim @sheets == old @sheets and @records == old @records
+
+  Records { fewest_steps, least_heating } = @records[@level_index] else {
+    @refusal = :no_record
+    return
+  }
+
+  match @exhibit?.kind {
+    none | some(:stored(_)) => {
+      is_both = fewest_steps.steps == least_heating.steps
+      @show(:record(if is_both { :both } else { :fewest_steps }), fewest_steps.steps)
+    }
+    some(:record(:fewest_steps)) => @show(:record(:least_heating), least_heating.steps)
+    some(:record(:least_heating | :both)) => @exhibit = none
+  }
+}
+
+fn App.show(edit self, kind: ExhibitKind, take steps: List<Voltages>) {
+  @exhibit = Exhibit { kind, sheet: Sheet.new(steps) }
+}
+
 pub fn App.go_back(edit self) {
-  if @stored is none { @page = :menu } else { @stored = none }
+  if @exhibit is none { @page = :menu } else { @exhibit = none }
 }
 
 pub fn App.move_cursor(edit self, rows: Int, rings: Int) {
-  if edit @stored is some(shown) {
+  if edit @exhibit is some(shown) {
     shown.sheet.move_cursor(rows, rings)
   } else {
     @sheets[@level_index].move_cursor(rows, rings)
@@ -181,18 +203,18 @@ pub fn App.play_beat(edit self) {
 }
 
 pub fn App.change(edit self, change: Edit) {
-  // A stored sequence can't be edited, and earns no stars.
-  claim if old @stored is not none { identical(self, old self) }
+  // An exhibit can't be edited, and earns no stars.
+  claim if old @exhibit is not none { identical(self, old self) }
   claim @level_index == old @level_index and @can_take_back(old self)
 
   // **Stars are earned by the player's own table,** as soon as it solves its level.
-  claim if old @stored is none {
+  claim if old @exhibit is none {
     steps = @sheets[@level_index].steps
     run = attempt.play(levels.all[@level_index], steps)
     is_recorded(@records[@level_index], old @records[@level_index], steps, run.verdict)
   }
 
-  if @stored is not none { return }
+  if @exhibit is not none { return }
   apply(edit @sheets[@level_index], levels.all[@level_index], change) catch reason {
     @refusal = reason
   }

@@ -116,8 +116,9 @@ data Game {
   // For each level, every solution so far, oldest first.
   solutions: List<List<Solution>>,
   level: Int = 0,
-  // The stored solution that's shown, and then any that are still to come.
-  stored: List<Table> = [],
+  // The stored solution or the record that's shown, and then any that are still to come.
+  shown: List<Table> = [],
+  shows_records: Bool = false,
   is_in_menu: Bool = false,
   is_in_rules: Bool = false,
   is_flipped: Bool = false,
@@ -157,14 +158,19 @@ fn Game.play(edit self, key: Str) {
   level = levels.all[@level]
   match key {
     "f" => @is_flipped = not @is_flipped
-    "n" => (@level, @stored) = ((@level + 1) % 15, [])
-    "\x1b" => (@is_in_menu, @stored) = (@stored.is_empty(), [])
-    "s" if @stored.is_empty() => {
-      @stored.push(Table { steps: level.quick })
-      if level.gentle != level.quick { @stored.push(Table { steps: level.gentle }) }
+    "n" => (@level, @shown) = ((@level + 1) % 15, [])
+    "\x1b" => (@is_in_menu, @shown) = (@shown.is_empty(), [])
+    "s" if @shown.is_empty() or @shows_records => {
+      (@shown, @shows_records) = ([Table { steps: level.quick }], false)
+      if level.gentle != level.quick { @shown.push(Table { steps: level.gentle }) }
     }
-    "s" => _ = @stored.remove(0)
-    _ if not @stored.is_empty() => @stored[0].move(key)
+    "b" if @solutions[@level].is_empty() => {}
+    "b" if @shown.is_empty() or not @shows_records => {
+      (@shown, @shows_records) = (@records(@level).map(steps => Table { steps }), true)
+      @shown.dedup()
+    }
+    "s" | "b" => _ = @shown.remove(0)
+    _ if not @shown.is_empty() => @shown[0].move(key)
     else => {
       @tables[@level].move(key)
       @tables[@level].change(level, key)
@@ -181,7 +187,7 @@ fn press_both(edit player: Player, edit game: Game, key: Str) {
   game.press(key)
 
   app = player.app
-  shown = game.stored.first() else game.tables[game.level]
+  shown = game.shown.first() else game.tables[game.level]
   expect app.level_index == game.level
   for level, records in app.records {
     tables: List<List<Voltages>> = match records {
@@ -203,6 +209,7 @@ fn press_both(edit player: Player, edit game: Game, key: Str) {
 const keyboard: List<Text> = [
   "+", "=", "-", "_", "0", "\r", "\r", "\r", "x", "\x7f", "\x1b[3~", "c", "u", "u", "u", "r", "r",
   "h", "j", "k", "l", "\x1b[A", "\x1b[B", "\x1b[C", "\x1b[D", "f", "s", "n", "\x1b", "?", "z",
+  "b", "b",
 ]
 
 test "every key does what it does in the plain game" (seed: u64) {
@@ -212,9 +219,10 @@ test "every key does what it does in the plain game" (seed: u64) {
     solutions: List.filled(15, []),
   }
 
-  // Random keys seldom earn a star, so start by typing in a solution.
+  // Random keys seldom earn a star, so start by typing in both solutions.
   for _ in 0..rng.below(15) { press_both(edit player, edit game, "n") }
-  for key in keys_for(levels.all[game.level].quick).chars {
+  level = levels.all[game.level]
+  for key in "{keys_for(level.gentle)}c{keys_for(level.quick)}".chars {
     press_both(edit player, edit game, "{key}")
   }
 

@@ -5,7 +5,7 @@ import extra/tui { Key, Mods }
 import ./player { Player }
 
 const keyboard: List<Text> = [
-  "+", "-", "0", "\r", "x", "c", "u", "r", "j", "l", "f", "s", "n", " ", "\x1b", "?", "q", "y",
+  "+", "-", "0", "\r", "x", "c", "u", "r", "j", "l", "f", "s", "b", "n", " ", "\x1b", "?", "q", "y",
 ]
 
 const sizes: List<(Int, Int)> = [(80, 24), (80, 24), (120, 40), (79, 24), (80, 23), (60, 8)]

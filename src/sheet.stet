@@ -68,7 +68,7 @@ spec fn versions(steps: [Voltages], history: [Splice]) -> [[Voltages]] {
   versions(nearest, history[..history.size - 1]) + [nearest]
 }
 
-pub type Refusal = start_is_fixed | ring_is_stuck | out_of_range
+pub type Refusal = start_is_fixed | ring_is_stuck | out_of_range | no_record
 
 pub fn Sheet.new(take steps: List<Voltages>) -> Sheet { Sheet { row: min(steps.size, 1), steps } }
 

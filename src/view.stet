@@ -59,7 +59,7 @@ spec fn is_editing(key: Key) -> Bool {
 
 // The player's own table is in sight, and the key has no modifier.
 spec fn reaches_table(app: App, mods: Mods, has_room: Bool) -> Bool {
-  mods is :plain and has_room and app.page is :bench and app.overlay is none and app.stored is none
+  mods is :plain and has_room and app.page is :bench and app.overlay is none and app.exhibit is none
 }
 
 // `has_room` is false while the terminal is too small for a page, so that only quitting is offered.

@@ -52,7 +52,7 @@ test "a stuck ring says so" {
 test "each page lists its keys" {
   expect screen_after("").lines().last_items(2) == [
     "←↑↓→ move  + - volts  Enter add step  x remove  u undo  r redo  c clear",
-    "Space play  f flip  s solutions  n next  Esc levels  ? rules  q quit",
+    "Space play  f flip  s solutions  b records  n next  Esc levels  ? rules  q quit",
   ]
   expect screen_after(escape).lines().last() == "↑↓ choose  Enter play  ? rules  q quit"
 }
@@ -211,6 +211,55 @@ test "looking at the stored solutions earns nothing, and leaves the player's tab
   expect screen_after("sn") == screen_after("n")
 }
 
+// From a fresh table, these solve the first level in 1 step with heating 12.
+const quick_solution = "-l+hhh+h+"
+
+// The first level then has two records, and the quick one is the player's table.
+const both_solutions = "{first_solution}c{quick_solution}"
+
+test "with no record, b only says so" {
+  keys = each("-", "-s", "{first_solution}n")
+  before = screen_after(keys).lines()
+  changed = screen_after("{keys}b").lines().filter(line => not before.has(line))
+  expect changed == ["You haven't solved this level yet."]
+}
+
+test "b shows a table that holds both records once" {
+  screen = screen_after("{first_solution}cb")
+  expect screen.contains("your record for fewest steps and least heating,")
+  expect screen.contains("Solved in 2 steps, with heating 8.") and not screen.contains("…")
+  expect screen_after("{first_solution}cbb") == screen_after("{first_solution}c")
+}
+
+test "b shows the record for steps, then the one for heating, and then the player's table" {
+  keys = "{both_solutions}c"
+  expect screen_after("{keys}b").contains("your record for fewest steps,")
+  expect screen_after("{keys}b").contains("Solved in 1 step, with heating 12.")
+  expect screen_after("{keys}bb").contains("your record for least heating,")
+  expect screen_after("{keys}bb").contains("Solved in 2 steps, with heating 8.")
+  expect screen_after(keys + each("bbb", "b{escape}", "bbjh{escape}")) == screen_after(keys)
+  expect screen_after("{keys}bb+-0xcur") == screen_after("{keys}bb")
+  expect screen_after(keys + each("sb", "ssb")) == screen_after("{keys}b")
+  expect screen_after(keys + each("bs", "bbs")) == screen_after("{keys}s")
+  expect screen_after("{keys}bn") == screen_after("{keys}n")
+}
+
+test "a record stops at the solving step, and only a better table replaces it" {
+  var player = Player.new()
+  _ = player.press("\r\rkk" + keys_for([[0, 2, 0, 0, -1, 2, 0, 0, 0]]))
+  expect player.app.sheet().steps.size == 3
+  expect player.press("b").contains("Solved in 1 step, with heating 24.")
+  expect player.app.sheet().steps == [[0, 2, 0, 0, -1, 2, 0, 0, 0]]
+
+  expect player.press("bhhhhhhh-llll-b").contains("Solved in 1 step, with heating 12.")
+  expect player.app.sheet().steps == levels.all[0].quick
+
+  expect player.press("blll+").contains("Solved in 1 step, with heating 12.")
+  expect player.app.sheet().steps[0][8] == 1
+  expect player.press("b").contains("your record for fewest steps and least heating,")
+  expect player.app.sheet().steps == levels.all[0].quick
+}
+
 test "typing in the stored solutions earns every star" {
   var player = Player.new()
   for level in levels.all {
@@ -248,6 +297,15 @@ test "Space plays the table from its start, and stops on its last step" {
   expect player.watch(24) == before and player.app.beat is none
 }
 
+test "a record can be flipped and played" {
+  var player = Player.new()
+  before = player.press("{first_solution}cbjf")
+  expect before.lines()[2].starts_with("-4")
+  _ = player.press(" ")
+  expect player.app.sheet().row == 0
+  expect player.watch(40) == before
+}
+
 test "a key stops the playing where it is" {
   var player = Player.new()
   _ = player.press("{first_solution} ")
@@ -262,7 +320,7 @@ test "no keys break the interface, or give a table that the wiring can't" (
   level: u8,
   choices: Keys,
 ) {
-  keys = "++--0hjkl\r\rxcurfsn? \x1b".char_list()
+  keys = "++--0hjkl\r\rxcurfsbn? \x1b".char_list()
   var player = Player.new()
   player.app.choose_level(level)
   for choice in choices {

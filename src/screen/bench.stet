@@ -1,7 +1,7 @@
 // The page on which a level is played, and its keys.
 import extra/term_ui as ui
 import extra/tui { Key }
-import ../app { App, Edit, rolling_beats }
+import ../app { App, Edit, RecordKind, rolling_beats }
 import ../attempt { Verdict }
 import ../level { Goal }
 import ../levels
@@ -55,6 +55,7 @@ pub fn show(app: App) {
     ("Space", "play"),
     ("f", "flip"),
     ("s", "solutions"),
+    ("b", "records"),
     ("n", "next"),
     ("Esc", "levels"),
     ("?", "rules"),
@@ -70,14 +71,24 @@ fn describe(goal: Goal) -> Text {
 }
 
 fn advice(app: App) -> Text {
-  stored = app.stored else return app.level().hint
-  "This is the stored {stored.kind.name} solution, which can't be edited. Press Esc to go back to your own table."
+  exhibit = app.exhibit else return app.level().hint
+  match exhibit.kind {
+    :stored(kind) => "This is the stored {kind.name} solution, which can't be edited. Press Esc to go back to your own table."
+    :record(kind) => "This is your record for {merit(kind)}, which can't be edited. Press Esc to go back to your own table."
+  }
+}
+
+table merit(kind: RecordKind) -> Str {
+  :fewest_steps  => "fewest steps"
+  :least_heating => "least heating"
+  :both          => "fewest steps and least heating"
 }
 
 table explain(reason: Refusal) -> Str {
   :start_is_fixed => "The start can't be changed. Press Enter to add a step below it."
   :ring_is_stuck  => "That ring is stuck."
   :out_of_range   => "A ring goes from -4 to +4 volts."
+  :no_record      => "You haven't solved this level yet."
 }
 
 fn show_status(app: App, verdict: Verdict) {
@@ -136,6 +147,7 @@ pub fn press(edit app: App, key: Key) {
     :char('f') => app.up = if app.up is :positive { :negative } else { :positive }
     :char('n') => app.choose_level(app.level_index + 1)
     :char('s') => app.show_next_stored()
+    :char('b') => app.show_next_record()
     :escape => app.go_back()
     else => {}
   }

@@ -51,8 +51,9 @@ pub fn signed(number: Int) -> Text {
 pub fn show_keys(keys: [(Str, Str)]) {
   var runs = List<Run>()
   for (key, action) in keys {
+    if not runs.is_empty() { runs.push(Run { text: "  ", style: muted }) }
     runs.push(Run { text: key, style: strong })
-    runs.push(Run { text: " {action}  ", style: muted })
+    runs.push(Run { text: " {action}", style: muted })
   }
 
   ui.styled_text(runs, wraps: false)

@@ -169,6 +169,20 @@ fn App.show(edit self, kind: ExhibitKind, take steps: List<Voltages>) {
   @exhibit = Exhibit { kind, sheet: Sheet.new(steps) }
 }
 
+pub fn App.shows_record(self) -> Bool { @exhibit?.kind is some(:record(_)) }
+
+// Makes the record that's on the screen the player's table, and goes back there.
+pub fn App.bring_back_record(edit self) {
+  require @shows_record()
+  claim @exhibit is none and @records == old @records and @level_index == old @level_index
+  claim @sheet().steps == (old self).sheet().steps
+  claim @sheets[@level_index].is_edit_of((old @sheets)[@level_index])
+
+  steps = copy @sheet().steps
+  @sheets[@level_index].replace(steps)
+  @exhibit = none
+}
+
 pub fn App.go_back(edit self) {
   if @exhibit is none { @page = :menu } else { @exhibit = none }
 }

@@ -170,6 +170,10 @@ fn Game.play(edit self, key: Str) {
       @shown.dedup()
     }
     "s" | "b" => _ = @shown.remove(0)
+    "\r" if @shows_records and not @shown.is_empty() => {
+      @tables[@level].become(@shown[0].steps, 1)
+      @shown = []
+    }
     _ if not @shown.is_empty() => @shown[0].move(key)
     else => {
       @tables[@level].move(key)

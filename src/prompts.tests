@@ -17,7 +17,10 @@ fn expect_as_shown(edit player: Player, key: Str) {
 
   is_asking = screen.contains("Quit?")
   shows_own_table = screen.contains("shake heating") and not screen.contains("can't be edited")
-  if is_asking or not shows_own_table {
+  if not is_asking and key == "\r" and screen.contains("Enter make this your table") {
+    expect player.app.sheet().steps == before.sheet().steps and player.app.records == before.records
+    expect not next_screen.contains("can't be edited")
+  } else if is_asking or not shows_own_table {
     expect player.app.sheets == before.sheets and player.app.records == before.records
   }
 
@@ -33,6 +36,7 @@ fn expect_as_shown(edit player: Player, key: Str) {
 
 test "a key does what the screen says, and touches no table that's out of sight" (seed: u64) {
   var player = Player.new(), rng = random.new(seed)
+  if rng.below(2) == 0 { _ = player.press("-h-\rl-") }  // This earns a record.
   for _ in 0..100 {
     if rng.below(4) == 0 { player.session.resize(sizes[rng.below(sizes.size)]) }
     expect_as_shown(edit player, keyboard[rng.below(keyboard.size)])

@@ -133,7 +133,13 @@ pub fn Sheet.remove_step(edit self) {
 pub fn Sheet.clear(edit self, level: Level) {
   claim @is_edit_of(old self) and @steps == [level.start]
 
-  @change(Splice { at: 0, count: @steps.size, steps: [level.start] })
+  @replace([level.start])
+}
+
+pub fn Sheet.replace(edit self, take steps: List<Voltages>) {
+  claim @is_edit_of(old self) and @steps == old steps
+
+  @change(Splice { at: 0, count: @steps.size, steps })
 }
 
 pub fn Sheet.undo(edit self) {

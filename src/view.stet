@@ -57,9 +57,17 @@ spec fn is_editing(key: Key) -> Bool {
     or key is :char('+' | '=' | '-' | '_' | '0' | 'x' | 'c' | 'u' | 'r')
 }
 
-// The player's own table is in sight, and the key has no modifier.
+// A level's page is in sight, and the key has no modifier.
+spec fn reaches_bench(app: App, mods: Mods, has_room: Bool) -> Bool {
+  mods is :plain and has_room and app.page is :bench and app.overlay is none
+}
+
 spec fn reaches_table(app: App, mods: Mods, has_room: Bool) -> Bool {
-  mods is :plain and has_room and app.page is :bench and app.overlay is none and app.exhibit is none
+  reaches_bench(app, mods, has_room) and app.exhibit is none
+}
+
+spec fn takes_record(app: App, key: Key, mods: Mods, has_room: Bool) -> Bool {
+  key is :enter and reaches_bench(app, mods, has_room) and app.shows_record()
 }
 
 // `has_room` is false while the terminal is too small for a page, so that only quitting is offered.
@@ -68,7 +76,16 @@ fn press(edit app: App, key: Key, mods: Mods, has_room: Bool) {
   claim app.is_safe_after(old app) and app.can_take_back(old app)
 
   // **Only an editing key changes a table or a star,** and only while that table is on the screen.
-  claim app.has_same_work(old app) or (is_editing(key) and reaches_table(old app, mods, has_room))
+  // The exception is Enter on a record, which makes that the table, as one edit.
+  claim if takes_record(old app, key, mods, has_room) {
+    app.exhibit is none
+      and app.level_index == old app.level_index
+      and app.records == old app.records
+      and app.sheet().steps == (old app).sheet().steps
+      and app.sheet().is_edit_of((old app.sheets)[app.level_index])
+  } else {
+    app.has_same_work(old app) or (is_editing(key) and reaches_table(old app, mods, has_room))
+  }
 
   // **No key gives a record that the player's own table hasn't earned.**
   claim if app.records != old app.records {

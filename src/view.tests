@@ -244,6 +244,24 @@ test "b shows the record for steps, then the one for heating, and then the playe
   expect screen_after("{keys}bn") == screen_after("{keys}n")
 }
 
+test "Enter on a record makes it the player's table, as one edit" {
+  var player = Player.new()
+  quick_screen = player.press(both_solutions)
+  expect player.press("bb").contains("Enter make this your table")
+  screen = player.press("\r")
+  expect player.app.sheets[0].steps == levels.all[0].gentle
+  expect screen.contains("Enter add step") and screen.contains("★ solve  ★ 1 step  ★ heating 8")
+  expect player.press("u") == quick_screen
+  expect player.press("r") == screen
+}
+
+test "Enter on a record that's already the player's table leaves the history alone" {
+  var player = Player.new()
+  screen = player.press("{first_solution}cu")
+  before = player.app.sheets
+  expect player.press("b\r") == screen and player.app.sheets == before
+}
+
 test "a record stops at the solving step, and only a better table replaces it" {
   var player = Player.new()
   _ = player.press("\r\rkk" + keys_for([[0, 2, 0, 0, -1, 2, 0, 0, 0]]))

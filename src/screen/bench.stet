@@ -42,15 +42,7 @@ pub fn show(app: App) {
   show_status(app, run.verdict)
 
   ui.column(height: :fixed(2), () => ui.text(advice(app)))
-  look.show_keys([
-    ("←↑↓→", "move"),
-    ("+ -", "volts"),
-    ("Enter", "add step"),
-    ("x", "remove"),
-    ("u", "undo"),
-    ("r", "redo"),
-    ("c", "clear"),
-  ])
+  show_table_keys(app)
   look.show_keys([
     ("Space", "play"),
     ("f", "flip"),
@@ -60,6 +52,22 @@ pub fn show(app: App) {
     ("Esc", "levels"),
     ("?", "rules"),
     ("q", "quit"),
+  ])
+}
+
+fn show_table_keys(app: App) {
+  if app.shows_record() {
+    return look.show_keys([("←↑↓→", "move"), ("Enter", "make this your table")])
+  }
+
+  look.show_keys([
+    ("←↑↓→", "move"),
+    ("+ -", "volts"),
+    ("Enter", "add step"),
+    ("x", "remove"),
+    ("u", "undo"),
+    ("r", "redo"),
+    ("c", "clear"),
   ])
 }
 
@@ -137,6 +145,7 @@ pub fn press(edit app: App, key: Key) {
   was_playing = app.beat is not none
   app.stop_playing()
   app.refusal = none
+  if key is :enter and app.shows_record() { return app.bring_back_record() }
   if edit_for(key) is some(change) { return app.change(change) }
   match key {
     :up | :char('k') => app.move_cursor(-1, 0)

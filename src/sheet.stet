@@ -6,16 +6,19 @@ import ./level { Level }
 // since the interface copies its state at every key.
 data Splice { at: Size, count: Size, steps: List<Voltages> }
 
+// Copies of a sheet share its history, so only an edit of that sheet pays for a long one.
+type History = Frozen<List<Splice>>
+
 pub type Sheet {
   pub readonly steps: List<Voltages>,
   // The cursor. Row 0 is the level's start, and row n is `steps[n - 1]`.
   pub readonly row: Size,
   pub readonly ring: Ring = center,
-  undos: List<Splice> = [],
-  redos: List<Splice> = [],
+  undos: History = Frozen.of([]),
+  redos: History = Frozen.of([]),
 }
   claim @row <= @steps.size
-  claim all_fit(@undos, @steps) and all_fit(@redos, @steps)
+  claim all_fit(@undos.value, @steps) and all_fit(@redos.value, @steps)
 
   // **No table is lost by accident.** Whatever changes the table, one undo or redo brings it back.
   claim every method {
@@ -25,8 +28,8 @@ pub type Sheet {
   }
 
 // The tables that undo leads to, and those that redo leads to. In each list, the nearest is last.
-pub spec fn Sheet.past(self) -> [[Voltages]] { versions(@steps, @undos) }
-pub spec fn Sheet.future(self) -> [[Voltages]] { versions(@steps, @redos) }
+pub spec fn Sheet.past(self) -> [[Voltages]] { versions(@steps, @undos.value) }
+pub spec fn Sheet.future(self) -> [[Voltages]] { versions(@steps, @redos.value) }
 
 // If the table has changed, the one before has been added to the history. If not, that's untouched.
 pub spec fn Sheet.is_edit_of(self, before: Sheet) -> Bool {
@@ -72,7 +75,7 @@ pub type Refusal = start_is_fixed | ring_is_stuck | out_of_range | no_record
 
 pub fn Sheet.new(take steps: List<Voltages>) -> Sheet { Sheet { row: min(steps.size, 1), steps } }
 
-pub fn Sheet.is_edited(self) -> Bool { not @undos.is_empty() or not @redos.is_empty() }
+pub fn Sheet.is_edited(self) -> Bool { not @undos.value.is_empty() or not @redos.value.is_empty() }
 
 pub fn Sheet.voltages(self, level: Level) -> Voltages {
   if @row == 0 { level.start } else { @steps[@row - 1] }
@@ -145,15 +148,15 @@ pub fn Sheet.replace(edit self, take steps: List<Voltages>) {
 pub fn Sheet.undo(edit self) {
   claim @is_undo_of(old self)
 
-  splice = @undos.pop() else return
-  @redos.push(apply(edit @steps, edit @row, splice))
+  splice = pop(edit @undos) else return
+  push(edit @redos, apply(edit @steps, edit @row, splice))
 }
 
 pub fn Sheet.redo(edit self) {
   claim @is_redo_of(old self)
 
-  splice = @redos.pop() else return
-  @undos.push(apply(edit @steps, edit @row, splice))
+  splice = pop(edit @redos) else return
+  push(edit @undos, apply(edit @steps, edit @row, splice))
 }
 
 fn Sheet.change(edit self, splice: Splice) {
@@ -161,9 +164,12 @@ fn Sheet.change(edit self, splice: Splice) {
   claim @is_edit_of(old self) and @steps == spliced(old @steps, splice)
 
   if @steps[splice.at..splice.at + splice.count] == splice.steps { return }
-  @undos.push(apply(edit @steps, edit @row, splice))
-  @redos.clear()
+  push(edit @undos, apply(edit @steps, edit @row, splice))
+  @redos = Frozen.of([])
 }
+
+fn push(edit history: History, splice: Splice) { history.edit_value(all => all.push(splice)) }
+fn pop(edit history: History) -> Splice? { history.edit_value(all => all.pop()) }
 
 // Moves the cursor's row to the change, and returns the splice that reverses it.
 fn apply(edit steps: List<Voltages>, edit row: Size, splice: Splice) -> Splice {

@@ -3,6 +3,7 @@ import ./attempt { Attempt, Score }
 import ./landscape { Charge, Voltages, Volts }
 import ./level { Level }
 import ./levels
+import ./progress { Progress, Work }
 import ./record { Record, Records, is_no_worse, is_recorded }
 import ./sheet { Refusal, Sheet }
 
@@ -85,6 +86,31 @@ pub fn App.new() -> App {
     sheets: levels.all.map(level => Sheet.new([level.start])),
     records: List.filled(levels.all.size, none),
   }
+}
+
+pub fn App.progress(self) -> Progress {
+  work = List.filled_by(levels.all.size, index => Work {
+    sheet: @sheets[index].saved(),
+    records: @records[index].map(records => records.saved()),
+  })
+
+  Progress { work, level_index: @level_index }
+}
+
+// Returns none if anything in it couldn't have come from playing.
+pub fn App.restore(progress: Progress) -> App? {
+  Progress { work, level_index } = progress
+  if work.size != levels.all.size or level_index >= levels.all.size { return none }
+  var sheets = List<Sheet>(), records = List<Records?>()
+  for index, level in levels.all {
+    sheets.push(try Sheet.restore(work[index].sheet, level))
+    records.push(match work[index].records {
+      some(saved) => some(try Records.restore(saved, level))
+      none => none
+    })
+  }
+
+  App { sheets, records, level_index }
 }
 
 pub fn App.level(self) -> read Level { levels.all[@level_index] }

@@ -35,6 +35,10 @@ pub fn Level.allows(self, voltages: Voltages) -> Bool {
   }
 }
 
+pub fn Level.allows_all(self, steps: [Voltages]) -> Bool {
+  steps.all(voltages => @allows(voltages))
+}
+
 // This ring has the new voltage, as has each one with the same letter, and the rest are unchanged.
 pub spec fn Level.is_set(self, before: Voltages, ring: Ring, volts: Int, after: Voltages) -> Bool {
   every other in 0..ring_count {

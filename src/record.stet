@@ -29,6 +29,25 @@ pub fn Records.best(self) -> Score {
   Score { steps: @fewest_steps.score.steps, heating: @least_heating.score.heating }
 }
 
+// Scores aren't saved, so that every star comes from playing a table.
+pub data SavedRecords { fewest_steps: List<Voltages>, least_heating: List<Voltages> }
+
+pub fn Records.saved(self) -> SavedRecords {
+  SavedRecords { fewest_steps: @fewest_steps.steps, least_heating: @least_heating.steps }
+}
+
+// Returns none unless typing in these two tables would make them the records.
+pub fn Records.restore(saved: SavedRecords, level: Level) -> Records? {
+  if not level.allows_all(saved.fewest_steps) or not level.allows_all(saved.least_heating) {
+    return none
+  }
+
+  var records: Records? = none
+  keep_better(edit records, try Record.of(level, saved.fewest_steps))
+  keep_better(edit records, try Record.of(level, saved.least_heating))
+  if records is some(kept) and kept.saved() == saved { kept } else { none }
+}
+
 // Puts `new` in the place of each record that it beats.
 pub fn keep_better(edit records: Records?, new: Record) {
   edit kept = records else {

@@ -4,10 +4,10 @@ import ./level { Level }
 
 // Replaces `count` steps, beginning at index `at`. The history keeps these and not whole tables,
 // since the interface copies its state at every key.
-data Splice { at: Size, count: Size, steps: List<Voltages> }
+pub data Splice { at: Size, count: Size, steps: List<Voltages> }
 
 // Copies of a sheet share its history, so only an edit of that sheet pays for a long one.
-type History = Frozen<List<Splice>>
+pub type History = Frozen<List<Splice>>
 
 pub type Sheet {
   pub readonly steps: List<Voltages>,
@@ -74,6 +74,41 @@ spec fn versions(steps: [Voltages], history: [Splice]) -> [[Voltages]] {
 pub type Refusal = start_is_fixed | ring_is_stuck | out_of_range | no_record
 
 pub fn Sheet.new(take steps: List<Voltages>) -> Sheet { Sheet { row: min(steps.size, 1), steps } }
+
+// A sheet without its cursor. One that was read from a file may be nonsense.
+pub data SavedSheet { steps: List<Voltages>, undos: History, redos: History }
+
+pub fn Sheet.saved(self) -> SavedSheet {
+  SavedSheet { steps: @steps, undos: @undos, redos: @redos }
+}
+
+// Returns none unless every table that undo and redo lead to could have been typed on this level.
+pub fn Sheet.restore(saved: SavedSheet, level: Level) -> Sheet? {
+  SavedSheet { steps, undos, redos } = saved
+  if not can_retrace(undos.value, steps) or not can_retrace(redos.value, steps) { return none }
+  sheet = Sheet { ..Sheet.new(steps), undos, redos }
+  if sheet.keeps_to(level) { sheet } else { none }
+}
+
+// This follows only the table's size, since a history can be long.
+fn can_retrace(history: [Splice], steps: [Voltages]) -> Bool {
+  claim result == all_fit(history, steps)
+
+  var size: Int = steps.size
+  for splice in reverse history {
+    if splice.at + splice.count > size { return false }
+    size += splice.steps.size - splice.count
+  }
+
+  true
+}
+
+// Whether the wiring can give every step of the table and of its history.
+pub fn Sheet.keeps_to(self, level: Level) -> Bool {
+  level.allows_all(@steps)
+    and @undos.value.all(splice => level.allows_all(splice.steps))
+    and @redos.value.all(splice => level.allows_all(splice.steps))
+}
 
 pub fn Sheet.is_edited(self) -> Bool { not @undos.value.is_empty() or not @redos.value.is_empty() }
 

@@ -1,0 +1,78 @@
+// The folder that holds the save. One game at a time may use it.
+import io
+import settings
+import ./app { App }
+import ./progress
+
+const file_name = "antiparticles.save"
+
+// A game that has just been killed may hold its lock for a moment longer.
+const lock_wait = 500ms
+
+pub type SaveFolder {
+  path: Path,
+  folder: io.Folder,
+  lock: io.Lock,
+  // The save, as this game last read or wrote it.
+  contents: List<u8>?,
+}
+
+// Why the folder can't be used, in words for the player.
+pub data Trouble { reason: Text }
+
+pub fn default_path() -> Path? {
+  settings.path("XDG_STATE_HOME/antiparticles")
+    else settings.path("HOME/.local/state/antiparticles")
+}
+
+// Makes the folder if it's missing, and keeps other games out until the result is dropped.
+pub fn SaveFolder.open(path: Path) -> SaveFolder fails Trouble {
+  folder = io.Folder.open_or_create(path) catch e { fail Trouble { reason: "{e.reason}" } }
+  lock = folder.lock(lock_wait) catch e {
+    fail Trouble {
+      reason: if e.reason is :busy { "another game is using it" } else { "{e.reason}" },
+    }
+  }
+
+  contents: List<u8>? = folder.read(file_name) catch e {
+    if e.reason != :missing {
+      fail Trouble { reason: "{file_name} can't be read: {e.reason}" }
+    }
+
+    none
+  }
+
+  SaveFolder { path, folder, lock, contents }
+}
+
+pub fn SaveFolder.load(self) -> App fails Trouble {
+  contents = @contents else return App.new()
+  if progress.decode(contents) is some(saved) and App.restore(saved) is some(app) { return app }
+  fail Trouble { reason: "{file_name} is damaged" }
+}
+
+// Whatever happens, the file is then the old save or the new one, and never a part of either.
+pub fn SaveFolder.save(edit self, take contents: List<u8>) fails Trouble {
+  {
+    if not @is_in_place() { @reopen() }
+    @folder.save(file_name, contents)
+  } catch io.Error(e) {
+    fail Trouble { reason: "{e.reason}" }
+  }
+
+  @contents = contents
+}
+
+// False if the folder has been moved, removed or replaced, so that the next game wouldn't find it.
+fn SaveFolder.is_in_place(self) -> Bool {
+  io.stat(@path) is some(named) and @folder.stat() is some(held) and named.is_same_file(held)
+}
+
+fn SaveFolder.reopen(edit self) {
+  reopened = SaveFolder.open(@path)
+  if reopened.contents is not none and reopened.contents != @contents {
+    fail Trouble { reason: "another game has saved in the folder" }
+  }
+
+  self = reopened
+}

@@ -1,4 +1,4 @@
-// antiparticles
+// antiparticles [--saves FOLDER | --no-save]
 //
 // Plays Carry the Antiparticles on the terminal, until the player quits.
 must only panic explicitly
@@ -6,13 +6,21 @@ must only panic explicitly
 import cli
 import io
 import screen_io { ScreenIo }
+import system { unquoted_line }
 import terminal
 import extra/term_ui as ui
 import ./app { App }
+import ./progress
+import ./save_folder { SaveFolder }
 import ./view
 
 // A puzzle: carry clouds of antimatter to the center of a trap. Press ? in the game for the rules.
-data Options is cli.Cli {}
+data Options {
+  saves: cli.File?,  // keep your progress here, not in $XDG_STATE_HOME or ~/.local/state
+  no_save: Bool,     // read and write nothing
+} where saves is none or not no_save, "--saves and --no-save can't be used together"
+
+Options is cli.Cli { saves as "--saves FOLDER" }
 
 // How long the program has to finish after a signal such as SIGTERM.
 const time_to_stop = 5s
@@ -33,9 +41,7 @@ fn run_on_screen(edit app: App) -> ui.Ending {
   ending
 }
 
-fn main() -> u8 {
-  _ = cli.read<Options>("antiparticles") catch e { return cli.report(e) }
-  var app = App.new()
+fn play(edit app: App) -> u8 {
   ending = run_on_screen(edit app) catch e {
     return io.report(1, "antiparticles: can't use the terminal: {e}")
   }
@@ -44,4 +50,33 @@ fn main() -> u8 {
     :quit => 0
     :interrupted => 130  // as a shell reports Ctrl-C
   }
+}
+
+fn refuse_to_start(problem: Str) -> u8 {
+  io.report(1, "antiparticles: {unquoted_line(problem)}. To play without saving, use --no-save.")
+}
+
+fn main() -> u8 {
+  options = cli.read<Options>("antiparticles") catch e { return cli.report(e) }
+  var app = App.new()
+  if options.no_save { return play(edit app) }
+
+  path = (options.saves?.path() else save_folder.default_path()) catch e {
+    return refuse_to_start("there's no folder for saves: {e}")
+  }
+
+  var folder = {
+    opened = SaveFolder.open(path)
+    app = opened.load()
+    opened
+  } catch e {
+    return refuse_to_start("can't use the saves in {path.display()}: {e.reason}")
+  }
+
+  exit_code = play(edit app)
+  folder.save(progress.encode(app.progress())) catch e {
+    Log.line("antiparticles: Not saved in {path}: {unquoted_line(e.reason)}")
+  }
+
+  exit_code
 }

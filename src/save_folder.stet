@@ -20,9 +20,10 @@ pub type SaveFolder {
 // Why the folder can't be used, in words for the player.
 pub data Trouble { reason: Text }
 
-pub fn default_path() -> Path? {
+pub fn default_path() -> Path fails settings.Invalid {
   settings.path("XDG_STATE_HOME/antiparticles")
     else settings.path("HOME/.local/state/antiparticles")
+    else fail settings.invalid("HOME", "it isn't set, and neither is XDG_STATE_HOME")
 }
 
 // Makes the folder if it's missing, and keeps other games out until the result is dropped.

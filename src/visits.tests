@@ -1,0 +1,139 @@
+// Whole games, one after another or side by side, on a simulated machine.
+import extra/tui
+import server/scenarios {
+  HostProcess, becomes_true, main_host, read_file_bytes, run_command, start_command, write_file,
+}
+import ./app { App }
+import ./levels
+import ./main
+import ./progress
+import ./record { SavedRecords }
+import ./sheet { Splice }
+
+const gentle = "-h-\rl-"
+const ctrl_c = "\x03"
+const save_file = "saves/antiparticles.save"
+
+fn on_machine(settings: [Str] = [], scene: fn()) {
+  scenarios.run(main.main, autostart: false, settings: settings, scene: scene)
+}
+
+fn screen(game: HostProcess) -> Text {
+  var pane = tui.Pane.new(80, 24, 0)
+  _ = pane.push(game.terminal_output().bytes)
+  pane.frame(0).text()
+}
+
+// Types the keys, and waits for the screen to show the text.
+fn press(game: HostProcess, keys: Str, expected: Str) {
+  game.type_text(keys)
+  expect becomes_true(1s, () => screen(game).contains(expected))
+}
+
+// Starts a game, and waits for the list to show this many stars.
+fn start(stars: Int, arguments: Str = "--saves saves") -> HostProcess {
+  game = start_command(arguments, has_terminal: true)
+  press(game, "", " {stars} of 45 ★")
+  game
+}
+
+fn end(game: HostProcess, keys: Str, exit_code: Int) {
+  game.type_text(keys)
+  expect game.wait_for_exit(1s) == exit_code
+}
+
+fn files() -> List<Text> { main_host().edit_disk(disk => disk.files.keys()) }
+
+fn expect_refusal(arguments: Str, words: [Str]) {
+  ran = run_command(arguments)
+  expect ran.exit_code == 1 and ran.stderr.contains("--no-save")
+  for word in words { expect ran.stderr.contains(word) }
+}
+
+test "tables, history, records and the chosen level come back" with scenarios {
+  on_machine(() => {
+    end(start(0), "\r{gentle}cnqy", 0)
+
+    second = start(2)
+    expect screen(second)
+      .contains("First carry           ★ ☆ ★       2   par 1           8   par 8")
+    press(second, "\r", "2. Upside down")
+    press(second, "\x1bk\r", "     1    0    0   -1●   0    0    0    0    0    0")
+    expect not screen(second).contains("\n     2 ")
+    press(second, "u", "Solved in 2 steps, with heating 8.")
+    end(second, ctrl_c, 130)
+
+    third = start(2)
+    press(third, "\r", "Solved in 2 steps, with heating 8.")
+    press(third, "r", "Not solved yet.")
+    press(third, "b", "Solved in 2 steps, with heating 8.")
+    end(third, ctrl_c, 130)
+  })
+}
+
+test "looking at a stored solution leaves nothing to come back to" with scenarios {
+  on_machine(() => {
+    end(start(0), "\rs\r\x1bq", 0)
+    second = start(0)
+    press(second, "\rb", "You haven't solved this level yet.")
+    expect screen(second).contains("     1    0    0   -1●   0    0    0    0    0    0")
+    end(second, "q", 0)
+  })
+}
+
+test "the folder is the option's, else under XDG_STATE_HOME, else under HOME" with scenarios {
+  (arguments, state, folder) = each(
+    ("--saves /mine/deep", "XDG_STATE_HOME=/state", "/mine/deep"),
+    ("", "XDG_STATE_HOME=/state", "/state/antiparticles"),
+    ("", "XDG_STATE_HOME=", "/home/ann/.local/state/antiparticles"),
+    ("", "OTHER=1", "/home/ann/.local/state/antiparticles"),
+  )
+
+  on_machine(["HOME=/home/ann", state], () => {
+    end(start(0, arguments), "\r{gentle}{ctrl_c}", 130)
+    expect files() == ["{folder}/antiparticles.save"]
+    end(start(2, arguments), ctrl_c, 130)
+  })
+}
+
+test "--no-save reads and writes nothing, and can't go with --saves" with scenarios {
+  on_machine(["XDG_STATE_HOME=/state"], () => {
+    write_file("/state/antiparticles/antiparticles.save", "damaged")
+    before = main_host().edit_disk(disk => disk.changes_tried)
+    game = start(0, "--no-save")
+    press(game, "\r{gentle}q", "Quit?")
+    end(game, "y", 0)
+
+    ran = run_command("--no-save --saves saves")
+    expect ran.exit_code == 2 and ran.stderr.contains("can't be used together")
+    expect main_host().edit_disk(disk => disk.changes_tried) == before
+  })
+}
+
+test "it doesn't start with no folder, or one that can't be made" with scenarios {
+  on_machine(["HOME="], () => {
+    expect_refusal("", ["no folder"])
+    write_file("plain", "")
+    expect_refusal("--saves plain/saves", ["plain/saves"])
+  })
+}
+
+test "it doesn't start on a damaged save, and leaves that alone" with scenarios {
+  on_machine(() => {
+    end(start(0), "\r{gentle}{ctrl_c}", 130)
+    whole = read_file_bytes(save_file) else panic("nothing was saved")
+
+    var unstuck = App.new().progress(), unearned = App.new().progress()
+    step = Splice { at: 0, count: 1, steps: [[0, -1, 0, 1, 0, 0, 0, 0, 0]] }
+    unstuck.work[4].sheet.undos = Frozen.of([step])
+    idle = [levels.all[0].start]
+    unearned.work[0].records = SavedRecords { fewest_steps: idle, least_heating: idle }
+
+    half = copy whole[..whole.size / 2]
+    for contents in [half, [], progress.encode(unstuck), progress.encode(unearned)] {
+      write_file(save_file, contents)
+      expect_refusal("--saves saves", ["in saves:", "damaged"])
+      expect read_file_bytes(save_file) == contents and files().size == 1
+    }
+  })
+}

@@ -7,11 +7,12 @@ import cli
 import io
 import screen_io { ScreenIo }
 import system { unquoted_line }
+import tasks
 import terminal
 import extra/term_ui as ui
 import ./app { App }
-import ./progress
 import ./save_folder { SaveFolder }
+import ./saver { Outbox, Saves }
 import ./view
 
 // A puzzle: carry clouds of antimatter to the center of a trap. Press ? in the game for the rules.
@@ -22,18 +23,35 @@ data Options {
 
 Options is cli.Cli { saves as "--saves FOLDER" }
 
-// How long the program has to finish after a signal such as SIGTERM.
-const time_to_stop = 5s
+// How long the program has to finish after a signal such as SIGTERM: enough for a save that's
+// under way, and then the last one.
+const time_to_stop = saver.time_to_save * 2 + 5s
 
 // Nothing uses Alt or the mouse, so Esc and a quick second key count as two keys.
-const ui_options = ui.Options { uses_mouse: false, uses_alt: false }
+const ui_options = ui.Options {
+  uses_mouse: false,
+  uses_alt: false,
+  redraw_on: saver.failure_changed,
+}
 
-// Takes over the terminal, runs the view until it ends, and then puts the terminal back.
+// Runs the view until it ends, however it does, and then hands over the last save.
+fn run_view(edit app: App) -> ui.Ending {
+  ending = ui.run(
+    edit app,
+    ui_options,
+    (edit draft, edit provider) => with ui.View = edit provider { view.show(edit draft) },
+  )
+
+  saver.save_soon(app.progress())
+  Saves.close()
+  ending
+}
+
+// Takes over the terminal, plays, and puts the terminal back. That comes after the last save, which
+// a second Ctrl-C would otherwise interrupt.
 fn run_on_screen(edit app: App) -> ui.Ending {
   (ending, received) = terminal.full_screen(time_to_stop, screen => with ScreenIo = screen.io() {
-    ui.run(edit app, ui_options, (edit draft, edit provider) => with ui.View = edit provider {
-      view.show(edit draft)
-    })
+    tasks.all(() => run_view(edit app), saver.run).0
   })
 
   // If a signal stopped the program, it exits by that signal once main has returned.
@@ -65,7 +83,7 @@ fn main() -> u8 {
     return refuse_to_start("there's no folder for saves: {e}")
   }
 
-  var folder = {
+  folder = {
     opened = SaveFolder.open(path)
     app = opened.load()
     opened
@@ -73,10 +91,12 @@ fn main() -> u8 {
     return refuse_to_start("can't use the saves in {path.display()}: {e.reason}")
   }
 
-  exit_code = play(edit app)
-  folder.save(progress.encode(app.progress())) catch e {
-    Log.line("antiparticles: Not saved in {path}: {unquoted_line(e.reason)}")
-  }
+  with Saves = Outbox.new(app.progress(), folder) {
+    exit_code = play(edit app)
+    if Saves.failure() is some(reason) {
+      Log.line("antiparticles: Not saved in {path}: {unquoted_line(reason)}")
+    }
 
-  exit_code
+    exit_code
+  }
 }

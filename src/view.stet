@@ -5,6 +5,7 @@ import ./app { App }
 import ./attempt
 import ./levels
 import ./record { is_recorded }
+import ./saver
 import ./screen/bench
 import ./screen/look { screen_columns, screen_rows }
 import ./screen/menu
@@ -23,6 +24,14 @@ pub fn show(edit app: App) {
     ui.intercept_keys(event => {
       :key(key, mods) = event else return false
       press(edit app, key, mods, has_room)
+
+      // Nothing runs while Ctrl-Z has the game suspended.
+      if key == :char('z') and mods is :ctrl {
+        saver.save_now(app.progress())
+      } else {
+        saver.save_soon(app.progress())
+      }
+
       mods is :plain  // Ctrl-C, Ctrl-L and Ctrl-Z go on to the library.
     })
 

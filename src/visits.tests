@@ -1,7 +1,9 @@
 // Whole games, one after another or side by side, on a simulated machine.
+import unix { SignalKind }
 import extra/tui
 import server/scenarios {
-  HostProcess, becomes_true, main_host, read_file_bytes, run_command, start_command, write_file,
+  HostProcess, becomes_true, main_host, read_file_bytes, run_command, start_command, wait,
+  write_file,
 }
 import ./app { App }
 import ./levels
@@ -135,5 +137,82 @@ test "it doesn't start on a damaged save, and leaves that alone" with scenarios 
       expect_refusal("--saves saves", ["in saves:", "damaged"])
       expect read_file_bytes(save_file) == contents and files().size == 1
     }
+  })
+}
+
+test "a second game is kept out, but not by one that was killed" with scenarios {
+  on_machine(() => {
+    first = start(0)
+    press(first, "\r{gentle}", "Solved")
+    wait(1s)
+    expect_refusal("--saves saves", ["in saves:", "another game"])
+
+    unsaved = start(0, "--no-save")
+    press(unsaved, "\r-q", "Quit?")
+    end(unsaved, "y", 0)
+
+    first.signal(:kill)
+    next = start(2)
+    press(next, "\r", "Solved in 2 steps, with heating 8.")
+    end(next, ctrl_c, 130)
+  })
+}
+
+test "the last edit is saved at a signal, or when the input ends" with scenarios {
+  signal: SignalKind? = each(some(:term), some(:hup), some(:int), none)
+  delay = each(0s, 300ms)
+  on_machine(() => {
+    first = start(0)
+    scenarios.set_disk_fault(if delay == 0s { :ok } else { :slow(delay) })
+    press(first, "\r-h-\rl", "Not solved yet.")
+    press(first, "-", "Solved")
+    if signal is some(kind) { first.signal(kind) } else { first.close_input() }
+    expect first.wait_for_exit(20s) is not none and not first.stderr().contains("Not saved")
+
+    scenarios.set_disk_fault(:ok)
+    end(start(2), ctrl_c, 130)
+  })
+}
+
+// The number of steps in the first level's saved table.
+fn saved_steps() -> Int {
+  contents = read_file_bytes(save_file) else return 1
+  app = App.restore(progress.decode(contents) else panic("it's damaged")) else panic("it's unsound")
+  app.sheets[0].steps.size
+}
+
+test "the save is never a second behind, even if the keys don't stop" with scenarios {
+  on_machine(() => {
+    game = start(0)
+    press(game, "\r", "Not solved yet.")
+    for added in 1..=40 {
+      game.type_text("\r")
+      wait(100ms)
+      expect saved_steps() >= 1 + added - 9
+    }
+
+    end(game, ctrl_c, 130)
+    expect saved_steps() == 41
+  })
+}
+
+test "whatever fails during a game, the save is the old one or a later one" with scenarios {
+  on_machine(() => {
+    end(start(0), "\r{gentle}{ctrl_c}", 130)
+    game = start(2)
+    press(game, "\r", "Solved")
+    simulate(() => {
+      game.type_text("\r")
+      wait(1s)
+      game.type_text("\r{ctrl_c}")
+      _ = game.wait_for_exit(1h)
+    })
+
+    expect 2 <= saved_steps() <= 4
+    if game.exit_code() == 130 and not (game.stdout() + game.stderr()).contains("Not saved") {
+      expect saved_steps() == 4
+    }
+
+    end(start(2), ctrl_c, 130)
   })
 }

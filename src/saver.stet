@@ -1,0 +1,115 @@
+// Saves in the background, so that no key waits for the disk.
+import tasks
+import ./app { App }
+import ./progress { Progress, Work }
+import ./save_folder { SaveFolder }
+
+// While keys keep coming, saves are this far apart.
+const pause = 200ms
+
+// A disk that takes longer over one save has failed, so that the player is told and can quit.
+pub const time_to_save = 10s
+
+const changed = tasks.Notify.new()
+pub const failure_changed = tasks.Notify.new()
+
+pub shared port Saves = Outbox {
+  take_folder,
+  offer,
+  close,
+  next,
+  finish,
+  saved_work,
+  failure,
+  is_settled,
+  has_job,
+  is_hurried,
+}
+
+// This one saves nothing, as with --no-save.
+default Saves = Outbox.new(App.new().progress(), none)
+
+// What the game has handed over to be saved, and what became of it.
+pub type Outbox {
+  // This waits here until `run` takes it.
+  folder: SaveFolder?,
+  // What the next game would find.
+  saved: Progress,
+  // Only the latest offer is kept, since it includes the earlier ones.
+  waiting: Progress? = none,
+  is_writing: Bool = false,
+  is_hurried: Bool = false,
+  // A closed outbox ignores offers.
+  is_open: Bool,
+  // Why the last save failed, if it did.
+  failure: Text? = none,
+}
+
+pub fn Outbox.new(take saved: Progress, take folder: SaveFolder?) -> Outbox {
+  Outbox { is_open: folder is not none, folder, saved }
+}
+
+fn Outbox.take_folder(edit self) -> SaveFolder? { @folder.take() }
+
+pub fn Outbox.offer(edit self, take progress: Progress, is_hurried: Bool) {
+  if not @is_open { return }
+  @waiting = progress
+  @is_hurried = @is_hurried or is_hurried
+  changed.wake_all()
+}
+
+pub fn Outbox.close(edit self) {
+  (@is_open, @is_hurried) = (false, true)
+  changed.wake_all()
+}
+
+// Returns what has to be written, if anything does. A failed save may have left either file.
+fn Outbox.next(edit self) -> Progress? {
+  offered = @waiting.take()
+  @is_writing = offered is some(progress) and (progress != @saved or @failure is not none)
+  @is_hurried = not @is_open
+  changed.wake_all()
+  if @is_writing { offered } else { none }
+}
+
+fn Outbox.finish(edit self, take progress: Progress, take failure: Text?) {
+  if failure is none { @saved = progress }
+  if failure != @failure { failure_changed.wake_all() }
+  (@failure, @is_writing) = (failure, false)
+  changed.wake_all()
+}
+
+pub fn Outbox.saved_work(self) -> List<Work> { @saved.work }
+pub fn Outbox.failure(self) -> Text? { @failure }
+fn Outbox.is_settled(self) -> Bool { @waiting is none and not @is_writing }
+fn Outbox.has_job(self) -> Bool { @waiting is not none or not @is_open }
+fn Outbox.is_hurried(self) -> Bool { @is_hurried }
+
+pub fn save_soon(take progress: Progress) { Saves.offer(progress, false) }
+
+// Returns once it has been saved, or saving it has failed.
+pub fn save_now(take progress: Progress) {
+  Saves.offer(progress, true)
+  _ = changed.wait_until(forever, () => Saves.is_settled())
+}
+
+// Writes what's offered, until the outbox is closed and empty. A signal doesn't cut that short.
+pub fn run() {
+  var folder = Saves.take_folder() else return
+  tasks.uncanceled(forever, () => {
+    while changed.wait_until(forever, () => Saves.has_job()) and not Saves.is_settled() {
+      offered = Saves.next() else continue
+      Saves.finish(offered, write(edit folder, offered))
+      _ = changed.wait_until(pause, () => Saves.is_hurried())
+    }
+  })
+}
+
+// Returns why it failed, if it did.
+fn write(edit folder: SaveFolder, offered: Progress) -> Text? {
+  tasks.limit_waits(time_to_save, () => folder.save(progress.encode(offered))) catch e {
+    return e.reason
+  }
+
+  none
+}

@@ -150,8 +150,6 @@ pub fn App.star_count(self) -> Int {
   total
 }
 
-pub fn App.has_work(self) -> Bool { @sheets.any(sheet => sheet.is_edited()) }
-
 // Goes round from the last level to the first.
 pub fn App.choose_level(edit self, index: Int) {
   claim @sheets == old @sheets

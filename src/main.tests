@@ -28,7 +28,9 @@ test "q quits, and the terminal is put back" {
 
 test "Ctrl-C isn't a success" {
   run_as_written()
-  Stdin.after(1s, each("", "?", "\r-q") + "\x03")
+  keys = each("", "?", "\r-q")
+  if keys.ends_with("q") { Env.arguments = ["--no-save"] }  // Otherwise q wouldn't ask.
+  Stdin.after(1s, keys + "\x03")
   expect main() == 130
 }
 

@@ -5,7 +5,7 @@ import ./app { App }
 import ./attempt
 import ./levels
 import ./record { is_recorded }
-import ./saver
+import ./saver { Saves }
 import ./screen/bench
 import ./screen/look { screen_columns, screen_rows }
 import ./screen/menu
@@ -58,6 +58,8 @@ fn show_page(app: App) {
     :menu => menu.show(app)
     :bench => bench.show(app)
   }
+
+  if Saves.failure() is some(reason) { ui.label("Not saved: {reason}", style: look.bad) }
 }
 
 // The keys that README.md and NOTES.md give for editing a table.
@@ -114,7 +116,7 @@ fn press(edit app: App, key: Key, mods: Mods, has_room: Bool) {
   // **Work isn't thrown away without a yes.** Ctrl-C is the library's, and doesn't ask.
   claim before ui.quit() {
     (old app.overlay == :quit_question and key == :char('y'))
-      or every sheet in old app.sheets { sheet.past().size == 0 and sheet.future().size == 0 }
+      or (last Saves.saved_work() returned saved and saved == (old app).progress().work)
   }
 
   if app.overlay == :quit_question or (app.overlay == :rules and has_room) {
@@ -125,8 +127,14 @@ fn press(edit app: App, key: Key, mods: Mods, has_room: Bool) {
   if mods != :plain or (not has_room and key != :char('q')) { return }
   match key {
     :char('?') => app.overlay = :rules
-    :char('q') if app.has_work() => app.overlay = :quit_question
-    :char('q') => ui.quit()
+    :char('q') => {
+      saver.save_now(app.progress())
+      if Saves.saved_work() == app.progress().work {
+        ui.quit()
+      } else {
+        app.overlay = :quit_question
+      }
+    }
     _ if app.page is :menu => menu.press(edit app, key)
     else => bench.press(edit app, key)
   }

@@ -14,6 +14,7 @@ import ./sheet { Splice }
 
 const gentle = "-h-\rl-"
 const ctrl_c = "\x03"
+const warning = "Not saved: the disk is full"
 const save_file = "saves/antiparticles.save"
 
 fn on_machine(settings: [Str] = [], scene: fn()) {
@@ -54,7 +55,7 @@ fn expect_refusal(arguments: Str, words: [Str]) {
 
 test "tables, history, records and the chosen level come back" with scenarios {
   on_machine(() => {
-    end(start(0), "\r{gentle}cnqy", 0)
+    end(start(0), "\r{gentle}cnq", 0)
 
     second = start(2)
     expect screen(second)
@@ -209,10 +210,76 @@ test "whatever fails during a game, the save is the old one or a later one" with
     })
 
     expect 2 <= saved_steps() <= 4
-    if game.exit_code() == 130 and not (game.stdout() + game.stderr()).contains("Not saved") {
+    if game.exit_code() == 130 and not game.stderr().contains("Not saved") {
       expect saved_steps() == 4
     }
 
     end(start(2), ctrl_c, 130)
+  })
+}
+
+test "a failed save is shown, makes q ask, and is tried again after an edit" with scenarios {
+  on_machine(() => {
+    game = start(0)
+    scenarios.set_disk_fault(:full)
+    press(game, "\r{gentle}", warning)
+    expect screen(game).contains("Solved in 2 steps") and screen(game).contains("q quit")
+    press(game, "\x1b", "15  Checkerboard")
+    expect screen(game).contains(warning) and not screen(game).contains("…")
+    press(game, "\rq", "Quit?")
+    press(game, "n", "Solved in 2 steps")
+    wait(1s)
+    expect screen(game).contains(warning)
+
+    scenarios.set_disk_fault(:ok)
+    game.type_text("\r")
+    expect becomes_true(1s, () => not screen(game).contains("Not saved"))
+    end(game, "q", 0)
+    expect saved_steps() == 3 and game.stderr() == ""
+    end(start(2), "q", 0)
+  })
+}
+
+test "a failed save is tried again on quitting, and reported if it still fails" with scenarios {
+  (keys, exit_code) = each(("qy", 0), (ctrl_c, 130))
+  is_mended = each(true, false)
+  on_machine(() => {
+    game = start(0)
+    scenarios.set_disk_fault(:full)
+    press(game, "\r{gentle}", warning)
+    wait(1s)
+    if is_mended { scenarios.set_disk_fault(:ok) }
+    end(game, if is_mended { keys[..1] } else { keys }, exit_code)
+    expect game.stderr().contains("antiparticles: Not saved in") != is_mended
+
+    scenarios.set_disk_fault(:ok)
+    end(start(if is_mended { 2 } else { 0 }), "q", 0)
+  })
+}
+
+test "q asks if the save that it starts fails, but only if an edit would be lost" with scenarios {
+  on_machine(() => {
+    end(start(0), "\r{gentle}q", 0)
+    scenarios.set_disk_fault(:full)
+    chooser = start(2)
+    end(chooser, "jq", 0)
+    expect chooser.stderr().contains("antiparticles: Not saved in")
+
+    editor = start(2)
+    press(editor, "\ruq", "Quit?")
+    end(editor, "y", 0)
+  })
+}
+
+test "keys don't wait for a disk that hangs, and the player is told" with scenarios {
+  on_machine(() => {
+    game = start(0)
+    scenarios.set_disk_fault(:slow(1m))
+    press(game, "\r-", "Not solved yet.")
+    press(game, "h-\rl-", "Solved")
+    expect becomes_true(11s, () => screen(game).contains("Not saved"))
+    game.signal(:term)
+    expect game.wait_for_exit(25s) is not none
+    expect game.stderr().contains("antiparticles: Not saved in")
   })
 }

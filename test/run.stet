@@ -32,7 +32,7 @@ fn main() {
   wait_for(terminal, edit screen, "First carry")
   terminal.add("\r-h-\rl-".bytes)
   wait_for(terminal, edit screen, "Solved in 2 steps")
-  terminal.add("qy".bytes)
+  terminal.add("q".bytes)
 
   // Read to the end, since it can't end while the terminal's buffer is full.
   while tasks.limit_waits(10s, () => terminal.next()) is not none {}

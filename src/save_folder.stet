@@ -28,7 +28,10 @@ pub fn default_path() -> Path fails settings.Invalid {
 
 // Makes the folder if it's missing, and keeps other games out until the result is dropped.
 pub fn SaveFolder.open(path: Path) -> SaveFolder fails Trouble {
-  folder = io.Folder.open_or_create(path) catch e { fail Trouble { reason: "{e.reason}" } }
+  folder = io.Folder.open_or_create(path) catch e {
+    fail Trouble { reason: "the folder can't be made or opened: {e.reason}" }
+  }
+
   lock = folder.lock(lock_wait) catch e {
     fail Trouble {
       reason: if e.reason is :busy { "another game is using it" } else { "{e.reason}" },
@@ -58,7 +61,7 @@ pub fn SaveFolder.save(edit self, take contents: List<u8>) fails Trouble {
     if not @is_in_place() { @reopen() }
     @folder.save(file_name, contents)
   } catch io.Error(e) {
-    fail Trouble { reason: "{e.reason}" }
+    fail Trouble { reason: "{file_name} can't be written: {e.reason}" }
   }
 
   @contents = contents

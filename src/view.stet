@@ -59,7 +59,7 @@ fn show_page(app: App) {
     :bench => bench.show(app)
   }
 
-  if Saves.failure() is some(reason) { ui.label("Not saved: {reason}", style: look.bad) }
+  if Saves.failure() is some(reason) { ui.text("Not saved: {reason}", style: look.bad) }
 }
 
 // The keys that README.md and NOTES.md give for editing a table.

@@ -14,7 +14,7 @@ import ./sheet { Splice }
 
 const gentle = "-h-\rl-"
 const ctrl_c = "\x03"
-const warning = "Not saved: the disk is full"
+const warning = "Not saved: antiparticles.save can't be written: the disk is full"
 const save_file = "saves/antiparticles.save"
 
 fn on_machine(settings: [Str] = [], scene: fn()) {

@@ -1,21 +1,18 @@
 // Types into the built program, PROGRAM, on a terminal of its own, and checks what it draws.
 //
-// Keep this to starting, a key or two and quitting. Test whole screens with a ui.Session.
+// Keep this to what needs a real process or a real size. Test whole screens with a ui.Session, and
+// whole games in src/visits.tests.
 import exec
 import net
 import settings
 import tasks
 import extra/tui
 
-// Plays the program's output on `screen`, which is a terminal emulator, until that shows `text`.
-fn wait_for(terminal: net.Conn, edit screen: tui.Pane, text: Str) {
-  while not screen.frame(0).text().contains(text) {
-    output = tasks.limit_waits(10s, () => terminal.next()) catch _ { none }
-    _ = screen.push(output else panic("it didn't show {text}, but {screen.frame(0).text()}"))
-  }
-}
+// `screen` is a terminal emulator.
+type Game { child: exec.Child, terminal: net.ConnId, screen: tui.Pane }
 
-fn main() {
+// Every game uses the same folder for saves, so each goes on from the one before.
+fn Game.start(stars: Int) -> Game {
   program = settings.program("PROGRAM") else panic("PROGRAM isn't set")
   options = exec.Start {
     input: :terminal,
@@ -28,13 +25,87 @@ fn main() {
 
   :started(child) = exec.start(program, options) else panic("it didn't start")
   terminal = Exec.stream(child, :input) else panic("it has no terminal")
-  var screen = tui.Pane.new(80, 24, 0)
-  wait_for(terminal, edit screen, "First carry")
-  terminal.add("\r-h-\rl-".bytes)
-  wait_for(terminal, edit screen, "Solved in 2 steps")
-  terminal.add("q".bytes)
+  var game = Game { child, terminal, screen: tui.Pane.new(80, 24, 0) }
+  game.press("", "First carry")
+  game.press("", " {stars} of 45")
+  game
+}
+
+// Types the keys, and plays the program's output until the screen shows `text`.
+fn Game.press(edit self, keys: Str, text: Str) {
+  @terminal.add(keys.bytes)
+  while not @screen.frame(0).text().contains(text) {
+    output = tasks.limit_waits(60s, () => @terminal.next()) catch _ { none }
+    _ = @screen.push(output else panic("it didn't show {text}, but {@screen.frame(0).text()}"))
+  }
+}
+
+fn Game.quit(take self) {
+  @terminal.add("q".bytes)
 
   // Read to the end, since it can't end while the terminal's buffer is full.
-  while tasks.limit_waits(10s, () => terminal.next()) is not none {}
-  if not exec.wait_for_end(child) is :exited(0) { panic("it didn't end cleanly") }
+  while tasks.limit_waits(10s, () => @terminal.next()) is not none {}
+  if not exec.wait_for_end(@child) is :exited(0) { panic("it didn't end cleanly") }
+}
+
+fn Game.wait_until_killed(self) {
+  ending = tasks.limit_waits(10s, () => exec.wait_for_end(@child))
+  if ending is not :killed(_) { panic("it didn't end by a signal") }
+}
+
+fn solve_and_quit() {
+  var game = Game.start(0)
+  game.press("\r-h-\rl-", "Solved in 2 steps")
+  game.quit()
+}
+
+fn clear_and_close_the_terminal() {
+  var game = Game.start(2)
+  game.press("\r", "Solved in 2 steps")
+  game.press("j\rc", "Not solved yet")
+  Net.close(game.terminal)
+  game.wait_until_killed()
+}
+
+fn undo_and_be_killed() {
+  var game = Game.start(2)
+  game.press("\r", "Not solved yet")
+  game.press("u", "Solved in 2 steps")
+  _ = tasks.sleep(2s)
+  _ = Exec.signal(game.child, :kill, false)
+  game.wait_until_killed()
+}
+
+// The ticket's size: 1,000 steps, and 20,000 edits to undo.
+fn make_a_long_history() {
+  var game = Game.start(2)
+  game.press("\r", "Solved in 2 steps")
+  game.press("n", "2. Upside down")
+  for _ in 0..19 {
+    game.press("+-".repeat(500) + "?", "Any key")
+    game.press("z", "2. Upside down")
+  }
+
+  game.press("\r".repeat(999) + "+", "  1000    0    0    0    0   +1")
+  game.quit()
+}
+
+fn undo_the_long_history() {
+  var game = Game.start(2)
+  game.press("\r" + "u".repeat(1000), "     1    0    0    0    0    0")
+  for _ in 0..19 {
+    game.press("u".repeat(1000) + "?", "Any key")
+    game.press("z", "2. Upside down")
+  }
+
+  game.press("ur", "     1    0    0    0    0   +1")
+  game.quit()
+}
+
+fn main() {
+  solve_and_quit()
+  clear_and_close_the_terminal()
+  undo_and_be_killed()
+  make_a_long_history()
+  undo_the_long_history()
 }

@@ -18,6 +18,10 @@ pub type ExhibitKind = stored(StoredKind) | record(RecordKind)
 pub type StoredKind = quick | gentle
 pub type RecordKind = fewest_steps | least_heating | both
 
+fn Exhibit.new(kind: ExhibitKind, take steps: List<Voltages>) -> Exhibit {
+  Exhibit { kind, sheet: Sheet.new(steps) }
+}
+
 // When a table is played, the clouds of each step roll for some beats, and then rest for some.
 pub const rolling_beats = 8
 const resting_beats = 8
@@ -39,6 +43,20 @@ pub type App {
 }
   claim @sheets.size == levels.all.size and @records.size == levels.all.size
   claim @level_index < levels.all.size
+
+  // **Every table keeps to its level's wiring,** whether it was typed, brought back or loaded.
+  claim every index, sheet in @sheets { sheet.keeps_to(levels.all[index]) }
+
+  // **Every record earns its score,** and one that's on the screen is the one that it says it is.
+  claim every index, records in @records {
+    if records is some(kept) { kept.are_earned(levels.all[index]) }
+  }
+
+  claim if @exhibit is some(shown) and shown.kind is :record(kind) {
+    @records[@level_index] is some(kept)
+      and (kind is :least_heating or shown.sheet.steps == kept.fewest_steps.steps)
+      and (kind is :fewest_steps or shown.sheet.steps == kept.least_heating.steps)
+  }
 
   // **No method loses work,** whether a key calls it, a timer or anything else.
   claim every method {
@@ -99,6 +117,8 @@ pub fn App.progress(self) -> Progress {
 
 // Returns none if anything in it couldn't have come from playing.
 pub fn App.restore(progress: Progress) -> App? {
+  claim if result is some(app) { app.page is :menu and app.progress() == progress }
+
   Progress { work, level_index } = progress
   if work.size != levels.all.size or level_index >= levels.all.size { return none }
   var sheets = List<Sheet>(), records = List<Records?>()
@@ -163,10 +183,10 @@ pub fn App.show_next_stored(edit self) {
   claim @sheets == old @sheets and @records == old @records
 
   level = @level()
-  match @exhibit?.kind {
-    none | some(:record(_)) => @show(:stored(:quick), level.quick)
-    some(:stored(:quick)) if level.gentle != level.quick => @show(:stored(:gentle), level.gentle)
-    some(:stored(_)) => @exhibit = none
+  @exhibit = match @exhibit?.kind {
+    none | some(:record(_)) => Exhibit(:stored(:quick), level.quick)
+    some(:stored(:quick)) if level.gentle != level.quick => Exhibit(:stored(:gentle), level.gentle)
+    some(:stored(_)) => none
   }
 }
 
@@ -179,18 +199,14 @@ pub fn App.show_next_record(edit self) {
     return
   }
 
-  match @exhibit?.kind {
+  @exhibit = match @exhibit?.kind {
     none | some(:stored(_)) => {
       is_both = fewest_steps.steps == least_heating.steps
-      @show(:record(if is_both { :both } else { :fewest_steps }), fewest_steps.steps)
+      Exhibit(:record(if is_both { :both } else { :fewest_steps }), fewest_steps.steps)
     }
-    some(:record(:fewest_steps)) => @show(:record(:least_heating), least_heating.steps)
-    some(:record(:least_heating | :both)) => @exhibit = none
+    some(:record(:fewest_steps)) => Exhibit(:record(:least_heating), least_heating.steps)
+    some(:record(:least_heating | :both)) => none
   }
-}
-
-fn App.show(edit self, kind: ExhibitKind, take steps: List<Voltages>) {
-  @exhibit = Exhibit { kind, sheet: Sheet.new(steps) }
 }
 
 pub fn App.shows_record(self) -> Bool { @exhibit?.kind is some(:record(_)) }

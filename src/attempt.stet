@@ -90,6 +90,25 @@ pub fn play(level: Level, steps: [Voltages]) -> Attempt {
   Attempt { traps, verdict }
 }
 
+// The steps after the one that solves a level make no difference to the score.
+pub proof fn cut_keeps_score(level: Level, steps: [Voltages], score: Score) {
+  require play(level, steps).verdict == :solved(score), score.steps <= steps.size
+  claim if play(level, steps[..score.steps]) returns cut { cut.verdict == :solved(score) }
+
+  if play(level, steps[..score.steps]) returns cut {
+    runs_agree(play(level, steps).traps, cut.traps, steps, score.steps)
+  }
+}
+
+proof fn runs_agree(one: [Trap], other: [Trap], steps: [Voltages], count: Size) {
+  require count <= steps.size, count < one.size, count < other.size, one[0] == other[0]
+  require every done in 0..count { one[done + 1] == one[done].after(steps[done]) }
+  require every done in 0..count { other[done + 1] == other[done].after(steps[done]) }
+  claim every done in 0..=count { one[done] == other[done] }
+
+  if count > 0 { runs_agree(one, other, steps, count - 1) }
+}
+
 spec fn adds_up(census: Census, starting_count: Int) -> Bool {
   census.on_ring.sum() + census.combined + census.lost == starting_count
 }

@@ -6,11 +6,20 @@ import ./level { Level }
 // A table that ends at the step that solves its level.
 pub type Record { pub readonly steps: List<Voltages>, pub readonly score: Score }
 
+// It could be typed in, and would then get its score at its last step.
+pub spec fn Record.is_earned(self, level: Level) -> Bool {
+  level.allows_all(@steps)
+    and @score.steps == @steps.size
+    and if attempt.play(level, @steps) returns run { run.verdict == :solved(@score) }
+}
+
 // Returns none unless the table solves the level.
 pub fn Record.of(level: Level, steps: [Voltages]) -> Record? {
   claim is_cut_from(result, steps, attempt.play(level, steps).verdict)
+  claim if result is some(record) and level.allows_all(steps) { record.is_earned(level) }
 
   :solved(score) = attempt.play(level, steps).verdict else return none
+  proof attempt.cut_keeps_score(level, steps, score)
   Record { steps: copy steps[..score.steps], score }
 }
 
@@ -25,6 +34,15 @@ spec fn is_cut_from(record: Record?, steps: [Voltages], verdict: Verdict) -> Boo
 // They may be the same table.
 pub data Records { fewest_steps: Record, least_heating: Record }
 
+// Both are earned, and neither beats the other at its own game. If they tie, they're one table.
+pub spec fn Records.are_earned(self, level: Level) -> Bool {
+  (quick, gentle) = (@fewest_steps, @least_heating)
+  quick.is_earned(level)
+    and gentle.is_earned(level)
+    and (quick == gentle
+      or (is_quicker(quick.score, gentle.score) and is_gentler(gentle.score, quick.score)))
+}
+
 pub fn Records.best(self) -> Score {
   Score { steps: @fewest_steps.score.steps, heating: @least_heating.score.heating }
 }
@@ -38,6 +56,8 @@ pub fn Records.saved(self) -> SavedRecords {
 
 // Returns none unless typing in these two tables would make them the records.
 pub fn Records.restore(saved: SavedRecords, level: Level) -> Records? {
+  claim if result is some(kept) { kept.are_earned(level) and kept.saved() == saved }
+
   if not level.allows_all(saved.fewest_steps) or not level.allows_all(saved.least_heating) {
     return none
   }

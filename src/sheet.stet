@@ -78,12 +78,23 @@ pub fn Sheet.new(take steps: List<Voltages>) -> Sheet { Sheet { row: min(steps.s
 // A sheet without its cursor. One that was read from a file may be nonsense.
 pub data SavedSheet { steps: List<Voltages>, undos: History, redos: History }
 
+pub spec fn SavedSheet.is_sound(self, level: Level) -> Bool {
+  all_fit(@undos.value, @steps)
+    and all_fit(@redos.value, @steps)
+    and level.allows_all(@steps)
+    and every splice in @undos.value { level.allows_all(splice.steps) }
+    and every splice in @redos.value { level.allows_all(splice.steps) }
+}
+
 pub fn Sheet.saved(self) -> SavedSheet {
   SavedSheet { steps: @steps, undos: @undos, redos: @redos }
 }
 
 // Returns none unless every table that undo and redo lead to could have been typed on this level.
 pub fn Sheet.restore(saved: SavedSheet, level: Level) -> Sheet? {
+  claim (result is not none) == saved.is_sound(level)
+  claim if result is some(sheet) { sheet.saved() == saved and sheet.keeps_to(level) }
+
   SavedSheet { steps, undos, redos } = saved
   if not can_retrace(undos.value, steps) or not can_retrace(redos.value, steps) { return none }
   sheet = Sheet { ..Sheet.new(steps), undos, redos }
@@ -95,9 +106,14 @@ fn can_retrace(history: [Splice], steps: [Voltages]) -> Bool {
   claim result == all_fit(history, steps)
 
   var size: Int = steps.size
-  for splice in reverse history {
+  spec var version = steps
+  for index, splice in reverse history {
+    invariant size == version.size and all_fit(history, steps) == all_fit(history[..index], version)
+
     if splice.at + splice.count > size { return false }
-    size += splice.steps.size - splice.count
+    size = (size - splice.count).checked_add(splice.steps.size)
+      else panic("these steps are all in memory, so they can be counted")
+    spec version = spliced(version, splice)
   }
 
   true
@@ -108,6 +124,33 @@ pub fn Sheet.keeps_to(self, level: Level) -> Bool {
   level.allows_all(@steps)
     and @undos.value.all(splice => level.allows_all(splice.steps))
     and @redos.value.all(splice => level.allows_all(splice.steps))
+}
+
+// **So every table that undo or redo leads to keeps to the wiring too.**
+pub proof fn history_keeps_to(sheet: Sheet, level: Level) {
+  require sheet.keeps_to(level)
+  claim every steps in sheet.past() {
+    every voltages in steps { level.allows(voltages) }
+  }
+
+  claim every steps in sheet.future() {
+    every voltages in steps { level.allows(voltages) }
+  }
+
+  versions_keep_to(sheet.steps, sheet.undos.value, level)
+  versions_keep_to(sheet.steps, sheet.redos.value, level)
+}
+
+proof fn versions_keep_to(steps: [Voltages], history: [Splice], level: Level) {
+  require every voltages in steps { level.allows(voltages) }
+  require every splice in history { level.allows_all(splice.steps) }
+  claim every version in versions(steps, history) {
+    every voltages in version { level.allows(voltages) }
+  }
+
+  if history.last() is some(splice) {
+    versions_keep_to(spliced(steps, splice), history[..history.size - 1], level)
+  }
 }
 
 pub fn Sheet.is_edited(self) -> Bool { not @undos.value.is_empty() or not @redos.value.is_empty() }

@@ -106,7 +106,18 @@ pub fn App.new() -> App {
   }
 }
 
+spec fn App.is_saved_as(self, progress: Progress) -> Bool {
+  progress.level_index == @level_index
+    and progress.work.size == levels.all.size
+    and every index, work in progress.work {
+      work.sheet == @sheets[index].saved()
+        and work.records == @records[index].map(records => records.saved())
+    }
+}
+
 pub fn App.progress(self) -> Progress {
+  claim @is_saved_as(result)
+
   work = List.filled_by(levels.all.size, index => Work {
     sheet: @sheets[index].saved(),
     records: @records[index].map(records => records.saved()),
@@ -118,6 +129,20 @@ pub fn App.progress(self) -> Progress {
 // Returns none if anything in it couldn't have come from playing.
 pub fn App.restore(progress: Progress) -> App? {
   claim if result is some(app) { app.page is :menu and app.progress() == progress }
+
+  // **Whatever game is saved, it's loaded again as it was.**
+  claim every left: App {
+    if left.is_saved_as(progress) {
+      result is some(app)
+        and app.level_index == left.level_index
+        and app.records == left.records
+        and every index, sheet in left.sheets {
+          app.sheets[index].steps == sheet.steps
+            and app.sheets[index].past() == sheet.past()
+            and app.sheets[index].future() == sheet.future()
+        }
+    }
+  }
 
   Progress { work, level_index } = progress
   if work.size != levels.all.size or level_index >= levels.all.size { return none }
@@ -193,6 +218,16 @@ pub fn App.show_next_stored(edit self) {
 // Goes to the record for steps, then to the one for heating if that's another table, and then back.
 pub fn App.show_next_record(edit self) {
   claim @sheets == old @sheets and @records == old @records
+
+  // **Both records can be looked at.**
+  claim if @records[@level_index] is some(kept) and not (old self).shows_record() {
+    @exhibit?.kind is some(:record(:fewest_steps | :both))
+      and @sheet().steps == kept.fewest_steps.steps
+  }
+
+  claim if old @exhibit?.kind == some(:record(:fewest_steps)) {
+    @exhibit?.kind == some(:record(:least_heating))
+  }
 
   Records { fewest_steps, least_heating } = @records[@level_index] else {
     @refusal = :no_record

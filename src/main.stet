@@ -15,6 +15,9 @@ import ./save_folder { SaveFolder }
 import ./saver { Outbox, Saves }
 import ./view
 
+// **A save is only written by the saver.** Opening the folder just makes, locks and reads it.
+claim never uses files except [SaveFolder.open, saver.run]
+
 // A puzzle: carry clouds of antimatter to the center of a trap. Press ? in the game for the rules.
 data Options {
   saves: cli.File?,  // keep your progress here, not in $XDG_STATE_HOME or ~/.local/state

@@ -14,6 +14,8 @@ const checksum_size = 4
 
 // The checksum at the end catches damage that would otherwise read as another table.
 pub fn encode(progress: Progress) -> List<u8> {
+  claim decode(result) == progress
+
   var contents = bytes.encode(progress)
   contents.put_be32(crc.crc32(0, contents))
   contents

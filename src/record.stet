@@ -57,6 +57,9 @@ pub fn Records.saved(self) -> SavedRecords {
 // Returns none unless typing in these two tables would make them the records.
 pub fn Records.restore(saved: SavedRecords, level: Level) -> Records? {
   claim if result is some(kept) { kept.are_earned(level) and kept.saved() == saved }
+  claim every kept: Records {
+    if kept.are_earned(level) and kept.saved() == saved { result == kept }
+  }
 
   if not level.allows_all(saved.fewest_steps) or not level.allows_all(saved.least_heating) {
     return none

@@ -57,6 +57,12 @@ pub fn SaveFolder.load(self) -> App fails Trouble {
 
 // Whatever happens, the file is then the old save or the new one, and never a part of either.
 pub fn SaveFolder.save(edit self, take contents: List<u8>) fails Trouble {
+  claim if succeeds {
+    last io.Folder.save(_, name, written, _, _) returned _
+      and name == file_name
+      and written == old contents
+  }
+
   {
     if not @is_in_place() { @reopen() }
     @folder.save(file_name, contents)

@@ -44,6 +44,7 @@ pub type Outbox {
   // Why the last save failed, if it did.
   failure: Text? = none,
 }
+  claim every method except [finish] { @saved == old @saved }
 
 pub fn Outbox.new(take saved: Progress, take folder: SaveFolder?) -> Outbox {
   Outbox { is_open: folder is not none, folder, saved }
@@ -73,6 +74,9 @@ fn Outbox.next(edit self) -> Progress? {
 }
 
 fn Outbox.finish(edit self, take progress: Progress, take failure: Text?) {
+  claim @failure == old failure
+    and @saved == if @failure is none { old progress } else { old @saved }
+
   if failure is none { @saved = progress }
   if failure != @failure { failure_changed.wake_all() }
   (@failure, @is_writing) = (failure, false)
@@ -95,6 +99,12 @@ pub fn save_now(take progress: Progress) {
 
 // Writes what's offered, until the outbox is closed and empty. A signal doesn't cut that short.
 pub fn run() {
+  // **Nothing counts as saved until its bytes have been written.**
+  claim before Saves.finish(offered, failure) {
+    failure is not none
+      or (last SaveFolder.save(_, contents) returned _ and progress.decode(contents) == offered)
+  }
+
   var folder = Saves.take_folder() else return
   tasks.uncanceled(forever, () => {
     while changed.wait_until(forever, () => Saves.has_job()) and not Saves.is_settled() {

@@ -27,7 +27,10 @@ fn expect_as_shown(edit player: Player, key: Str) {
   if is_asking {
     expect player.session.has_quit() == (key == "y")
   } else if key == "q" and (screen.contains("q quit") or screen.contains("q to quit")) {
-    has_work = before.sheets.any(sheet => sheet.is_edited())
+    // Nothing is saved in this test, so any edit would be lost.
+    has_work = before.sheets
+      .map(sheet => sheet.saved())
+      .any(sheet => not sheet.undos.value.is_empty() or not sheet.redos.value.is_empty())
     expect next_screen.contains("Quit?") == has_work and player.session.has_quit() != has_work
   } else {
     expect not player.session.has_quit()

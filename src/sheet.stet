@@ -153,8 +153,6 @@ proof fn versions_keep_to(steps: [Voltages], history: [Splice], level: Level) {
   }
 }
 
-pub fn Sheet.is_edited(self) -> Bool { not @undos.value.is_empty() or not @redos.value.is_empty() }
-
 pub fn Sheet.voltages(self, level: Level) -> Voltages {
   if @row == 0 { level.start } else { @steps[@row - 1] }
 }

@@ -23,7 +23,7 @@ test "the start, a stuck ring and a fifth volt are refused" {
   sheet.move_cursor(-1, 0)
   expect sheet.set(level, 1) fails :start_is_fixed
   expect sheet.remove_step() fails :start_is_fixed
-  expect sheet.steps == [level.start] and not sheet.is_edited()
+  expect sheet.saved() == Sheet.new([level.start]).saved()
 }
 
 test "rings that share a supply change together" {

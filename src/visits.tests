@@ -197,6 +197,18 @@ test "the save is never a second behind, even if the keys don't stop" with scena
   })
 }
 
+test "Ctrl-Z doesn't leave an edit waiting to be saved" with scenarios {
+  on_machine(() => {
+    game = start(0)
+    game.type_text("\r\r")
+    wait(10ms)
+    game.type_text("\r\x1a")
+    wait(10ms)
+    expect saved_steps() == 3
+    game.signal(:kill)
+  })
+}
+
 test "whatever fails during a game, the save is the old one or a later one" with scenarios {
   on_machine(() => {
     end(start(0), "\r{gentle}{ctrl_c}", 130)

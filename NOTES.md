@@ -44,10 +44,10 @@ The game's `?` page (src/screen/rules.stet) gives the model. Besides that:
   the history and the cursor are untouched.
 - The game starts on the list, with the level that was chosen. Cursors and the flip aren't saved.
 - A save is damaged if its bytes have changed, if any table in it or in its history couldn't have
-  been typed on its level, or if its records aren't ones that the game could have kept.
-- A failed save is tried again after each key, and on quitting.
+  been typed on its level, or if typing in its two records wouldn't make them the records.
+- A failed save is tried again after each key, and on quitting. One that takes 10 s has failed.
 - `q` saves first, and asks only if edits would still be lost. Choosing a level isn't an edit.
-  Ctrl-C never asks.
+  Ctrl-C never asks. Ctrl-Z saves before it suspends the game.
 - If the folder is removed or replaced during play, the next save makes it and claims it again. That
   save fails if another game is using the new folder, or has saved in it.
 - While the terminal is too small for the game, the only keys that work are those for quitting.

@@ -28,7 +28,7 @@ Each of the 15 levels has three stars: one for solving it, one for few steps and
 heating. Big jumps in voltage save steps, but they shake the clouds.
 
 ## Playing
-It needs a terminal of at least 80 by 24. Nothing is saved when you quit.
+It needs a terminal of at least 80 by 24.
 
     stet build
     tmp/main
@@ -42,10 +42,23 @@ It needs a terminal of at least 80 by 24. Nothing is saved when you quit.
 | Space | Play the table from the start |
 | `f` | Flip the profile, to see it as the negative clouds do |
 | `s` | Show the stored quick solution, then the gentle one |
+| `b` | Show your record for fewest steps, then for least heating. Enter makes it your table |
 | `n`, Esc | Go to the next level, or to the list |
 | `?` `q` | Show the whole model, or quit |
 
 To solve the first level, open it with Enter and type `-` `h` `-` Enter `l` `-`.
+
+## Saving
+Each level's table, its undo and redo history and its records are saved as you play, along with the
+chosen level. They go in the file `antiparticles.save`, in the first of these folders that applies:
+
+1. The one given by `--saves FOLDER`.
+2. `$XDG_STATE_HOME/antiparticles`.
+3. `~/.local/state/antiparticles`.
+
+`--no-save` reads and writes nothing. The game won't start if the save is damaged or can't be read,
+if another game is using the folder, or if the folder can't be made. To start afresh, move the file
+away. If a save fails while you play, the last line says "Not saved" and why, until one works.
 
 ## What's proved
 The proofs cover any level, any table and any key, and stop short of what's drawn.
@@ -72,18 +85,29 @@ The proofs cover any level, any table and any key, and stop short of what's draw
   level starts with enough particles, a run is never just unfinished once too few are left for the
   goal. Whether the rings can still bring them there isn't judged.
 
-**Your tables and scores**
+**Your tables and records**
 - Setting a ring changes it and those that share its supply, in that step, and nothing else. It's
   refused just for the start, a stuck ring, or a voltage beyond 4 either way. Adding or removing a
   step leaves the others as they are.
 - `u` goes back through every table that led to this one, and `r` retraces them until the next edit.
-- Only an editing key changes a table or a best score, and not in the menu, the rules or a stored
-  solution, or while the terminal is found to be too small. No key changes another level's.
-- A best score changes only when your own table solves the level. It's then the better of the old
-  and the new, for steps and for heating, so it never gets worse.
-- A level has one star if it has a best score, and one more for each best that's at or under par.
-- Once a table has been edited, no key of the game's quits but `y` at the question. Ctrl-C is the
-  terminal library's, and quits at once.
+- Only an editing key changes a table or a record, and not in the menu, the rules, a stored solution
+  or a record, or while the terminal is found to be too small. The exception is Enter on a record,
+  which makes that your table as one edit. No key changes another level's.
+- Every table keeps to its level's wiring and to 4 volts either way, whether it was typed, brought
+  back or loaded. So does every table that `u` and `r` lead to.
+- In play, a record changes only when your own table solves the level and beats it: by steps and
+  then heating, or by heating and then steps. It's then that table, cut after the solving step.
+- Every record, even a loaded one, keeps to the wiring, and playing it gives the score that's kept
+  with it. The table that's shown as a record is that record.
+- A level has one star if it has records, and one more for each that's at or under its par.
+
+**Saving**
+- Any game, turned into bytes and back, is accepted, and has the same tables, history, records and
+  chosen level.
+- A change counts as saved only once a write of its bytes has succeeded.
+- No key of the game's quits but `y` at the question, unless every table, history and record equals
+  what counts as saved. Ctrl-C is the terminal library's, and quits without asking.
+- When saves happen, and all that the folder and the disk do, is only tested.
 
 **Crashes**
 - No index or sum in the game's own code goes out of range, apart from a counter that no table is
@@ -96,12 +120,18 @@ which can be beaten.
 
 ## What's only tested
 - That the trap agrees with a second, plain version of the model (model.tests).
-- Which key makes which edit, apart from `u` and `r`, and where the cursor goes. Random keys are
-  compared with a plain version of the game (keys.tests).
+- Which key makes which edit, apart from `u` and `r`, where the cursor goes, and the order in which
+  `s` and `b` show tables. Random keys are compared with a plain version of the game (keys.tests).
 - Finding that the terminal is too small, and that keys do what the screen offers (prompts.tests).
 - The goal, the ledger, the table, the verdict and the profile's clouds, heat and dotted lines. They
   are read from the screen and compared with the plain model (readouts.tests).
 - The `?` page, word for word, with its numbers measured on the trap (screen/rules.tests).
+- That a save that's cut short or changed is refused (progress.tests), and that two games don't
+  share a folder (save_folder.tests).
+- Whole games on a simulated machine: the options, saving within a second and at every ending, the
+  warning, and kills, power cuts and disk faults during a save (visits.tests).
+- The built game with a closed terminal, a kill, and 1,000 steps with 20,000 edits (test/run.stet).
+  How quick the keys are at that size was measured by hand.
 - By examples: the pars, the menu, playing, restoring the terminal, and the colors of the charges
   and the verdicts.
 
@@ -111,5 +141,6 @@ which can be beaten.
 | landscape, swarm, trap | The model: how far a cloud rolls, one charge's particles, and one step |
 | proofs/ | The lemmas behind the claims on a step |
 | level, levels, attempt | Wiring and goals, the levels, and judging a table |
-| sheet, app | The table with its history, and the state of the interface |
+| sheet, record, app | The table with its history, the best tables, and the state of the interface |
+| progress, save_folder, saver | What's saved, where it's kept, and writing it in the background |
 | view, screen/, main | The keys, the drawing and the terminal |

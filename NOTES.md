@@ -1,8 +1,9 @@
 # Notes
 
 ## Open questions about the spec
-- **Should a game that ends with a failed save exit with an error code?** The ticket only asks it to
-  say so on standard error, so the code is the same as after a good save.
+- **Is refusing right, when a copied step doesn't fit the level's wiring?** A step from another level
+  may move a stuck ring, or give two voltages to rings that share a supply. Adding it would break
+  rule 9, and adjusting it would break rule 10. So `p` adds nothing, says why, and keeps the copy.
 
 ## Rules that must always hold
 1. No particle appears or vanishes. For each charge, trapped, combined and lost add up to the
@@ -17,7 +18,10 @@
    that it wasn't saved. Killing the game loses at most the last second, and never breaks the save.
 8. Every star is backed by a record that I can look at and that earns it, and a record is only
    replaced by a better one.
-9. Every table, typed, brought back or loaded, keeps to its level's wiring and to -4 to +4 volts.
+9. Every table, typed, pasted into, brought back or loaded, keeps to its level's wiring and to -4 to
+   +4 volts.
+10. A step that `p` adds has exactly the voltages that were copied, and the other steps keep theirs.
+11. Copying never changes a table, its history or a record.
 
 ## Other rules that a player would notice
 The game's `?` page (src/screen/rules.stet) gives the model. Besides that:
@@ -27,7 +31,14 @@ The game's `?` page (src/screen/rules.stet) gives the model. Besides that:
   than the goal asks for, or so many that too few particles are left to gather. A step that has both
   faults counts as a spill.
 - A ring goes from -4 to +4 volts. A table may have any number of steps.
-- Editing a step leaves the later ones as they are, and a new step copies the one above it.
+- Editing a step leaves the later ones as they are, and Enter's new step copies the one above it.
+- `y` copies the cursor's row, which may be the start, from your table or a record. The status line
+  says which row until the next key, whatever that is. In a stored solution `y` copies nothing and
+  says nothing, and an earlier copy stays.
+- The copy is the voltages as they were at `y`. It lasts until the next one, on every level, and
+  isn't saved.
+- `p` is one edit, and moves the cursor down to the new step, on the same ring. With nothing copied
+  it only says so. In a record or a stored solution it does nothing, and says nothing.
 - Undo and redo move the cursor to the step that they change. A new edit forgets what redo had.
 - A cloud that could leave by either end is shown leaving by the left.
 - Every level is open from the start. Its pars are what its stored solutions score, even where they
@@ -46,6 +57,7 @@ The game's `?` page (src/screen/rules.stet) gives the model. Besides that:
 - A save is damaged if its bytes have changed, if any table in it or in its history couldn't have
   been typed on its level, or if typing in its two records wouldn't make them the records.
 - A failed save is tried again after each key, and on quitting. One that takes 10 s has failed.
+  A game that ends with a failed save says so on standard error, and keeps its usual exit code.
 - `q` saves first, and asks only if edits would still be lost. Choosing a level isn't an edit.
   Ctrl-C never asks. Ctrl-Z saves before it suspends the game.
 - If the folder is removed or replaced during play, the next save makes it and claims it again. That

@@ -34,12 +34,16 @@ pub type App {
   pub readonly exhibit: Exhibit? = none,
   // How long the cursor's step has been playing.
   pub readonly beat: Size? = none,
+  // The voltages that were last copied, on any level.
+  pub readonly copied: Voltages? = none,
   pub page: Page = :menu,
   pub overlay: Overlay? = none,
   // The charge whose view of the landscape is drawn.
   pub up: Charge = :positive,
   // Why the last key did nothing.
   pub refusal: Refusal? = none,
+  // The row that the last key copied.
+  pub copied_row: Size? = none,
 }
   claim @sheets.size == levels.all.size and @records.size == levels.all.size
   claim @level_index < levels.all.size
@@ -256,6 +260,13 @@ pub fn App.bring_back_record(edit self) {
   steps = copy @sheet().steps
   @sheets[@level_index].replace(steps)
   @exhibit = none
+}
+
+// A stored solution can't be copied from, since it has to be typed in.
+pub fn App.copy_row(edit self) {
+  if @exhibit?.kind is some(:stored(_)) { return }
+  @copied = @sheet().voltages(@level())
+  @copied_row = @sheet().row
 }
 
 pub fn App.go_back(edit self) {

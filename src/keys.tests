@@ -80,8 +80,12 @@ fn Table.move(edit self, key: Str) {
   }
 }
 
+fn Table.here(self, level: Level) -> Voltages {
+  if @row == 0 { level.start } else { @steps[@row - 1] }
+}
+
 fn Table.change(edit self, level: Level, key: Str) {
-  here = if @row == 0 { level.start } else { @steps[@row - 1] }
+  here = @here(level)
   var steps = @steps
   match key {
     "+" | "=" => @set(level, here[@ring] + 1)
@@ -119,6 +123,7 @@ data Game {
   // The stored solution or the record that's shown, and then any that are still to come.
   shown: List<Table> = [],
   shows_records: Bool = false,
+  copied: Voltages? = none,
   is_in_menu: Bool = false,
   is_in_rules: Bool = false,
   is_flipped: Bool = false,
@@ -174,6 +179,8 @@ fn Game.play(edit self, key: Str) {
       @tables[@level].become(@shown[0].steps, 1)
       @shown = []
     }
+    "y" if @shown.is_empty() => @copied = @tables[@level].here(level)
+    "y" if @shows_records => @copied = @shown[0].here(level)
     _ if not @shown.is_empty() => @shown[0].move(key)
     else => {
       @tables[@level].move(key)
@@ -207,13 +214,14 @@ fn press_both(edit player: Player, edit game: Game, key: Str) {
   expect app.sheet().row == shown.row and app.sheet().ring == shown.ring
   expect (app.page is :menu) == game.is_in_menu and (app.overlay == :rules) == game.is_in_rules
   expect (app.up is :negative) == game.is_flipped
+  expect app.copied == game.copied
 }
 
 // All but Space and q, which view.tests tries. `z` isn't one of the game's keys.
 const keyboard: List<Text> = [
   "+", "=", "-", "_", "0", "\r", "\r", "\r", "x", "\x7f", "\x1b[3~", "c", "u", "u", "u", "r", "r",
   "h", "j", "k", "l", "\x1b[A", "\x1b[B", "\x1b[C", "\x1b[D", "f", "s", "n", "\x1b", "?", "z",
-  "b", "b",
+  "b", "b", "y", "y",
 ]
 
 test "every key does what it does in the plain game" (seed: u64) {

@@ -119,6 +119,7 @@ fn press(edit app: App, key: Key, mods: Mods, has_room: Bool) {
       or (last Saves.saved_work() returned saved and saved == (old app).progress().work)
   }
 
+  app.copied_row = none
   if app.overlay == :quit_question or (app.overlay == :rules and has_room) {
     if app.overlay.take() == :quit_question and key is :char('y') and mods is :plain { ui.quit() }
     return

@@ -217,11 +217,18 @@ const quick_solution = "-l+hhh+h+"
 // The first level then has two records, and the quick one is the player's table.
 const both_solutions = "{first_solution}c{quick_solution}"
 
+// The lines of the screen that a key changes, after these keys.
+fn changed_by(keys: Str, key: Str) -> List<Text> {
+  before = screen_after(keys)
+  screen_after(keys + key)
+    .lines()
+    .filter(line => not before.lines().has(line))
+    .map(line => "{line}")
+}
+
 test "with no record, b only says so" {
   keys = each("-", "-s", "{first_solution}n")
-  before = screen_after(keys).lines()
-  changed = screen_after("{keys}b").lines().filter(line => not before.has(line))
-  expect changed == ["You haven't solved this level yet."]
+  expect changed_by(keys, "b") == ["You haven't solved this level yet."]
 }
 
 test "b shows a table that holds both records once" {
@@ -276,6 +283,34 @@ test "a record stops at the solving step, and only a better table replaces it" {
   expect player.app.sheet().steps[0][8] == 1
   expect player.press("b").contains("your record for fewest steps and least heating,")
   expect player.app.sheet().steps == levels.all[0].quick
+}
+
+test "y says which row it copied, in the player's table or in a record" {
+  keys = first_solution + each("", "cbj")
+  expect changed_by(keys, "y") == ["Copied step 2."]
+  expect changed_by("{keys}k", "y") == ["Copied step 1."]
+  expect changed_by("{keys}kk", "y") == ["Copied the start."]
+  expect changed_by("x", "y") == ["Copied the start."]
+}
+
+test "it says so until the next key, whatever that is" {
+  keys = each("z", "h", "+++++", "?z", "q", "qz", "\x07", "{escape}\r")
+  expect screen_after("-y{keys}") == screen_after("-{keys}")
+}
+
+test "y copies nothing from a stored solution or on the list, and an earlier copy stays" {
+  keys = "-y+" + each("s", "ss", "sk", escape)
+  var player = Player.new()
+  expect player.press("{keys}y") == screen_after(keys)
+  expect player.app.copied == [0, 0, -1, 0, -1, 0, 0, 0, 0]
+}
+
+test "y stops the playing, and copies the step that it had reached" {
+  var player = Player.new()
+  _ = player.press("{first_solution} ")
+  _ = player.watch(10)
+  _ = player.press("y")
+  expect player.watch(40).contains("Copied step 1.")
 }
 
 test "typing in the stored solutions earns every star" {
@@ -338,7 +373,7 @@ test "no keys break the interface, or give a table that the wiring can't" (
   level: u8,
   choices: Keys,
 ) {
-  keys = "++--0hjkl\r\rxcurfsbn? \x1b".char_list()
+  keys = "++--0hjkl\r\rxcurfsbny? \x1b".char_list()
   var player = Player.new()
   player.app.choose_level(level)
   for choice in choices {

@@ -101,6 +101,10 @@ table explain(reason: Refusal) -> Str {
 
 fn show_status(app: App, verdict: Verdict) {
   if app.refusal is some(reason) { return ui.label(explain(reason), style: look.bad) }
+  if app.copied_row is some(row) {
+    return ui.label(if row == 0 { "Copied the start." } else { "Copied step {row}." })
+  }
+
   par = levels.pars[app.level_index]
   stars = app.stars(app.level_index)
   ui.row(() => {
@@ -157,6 +161,7 @@ pub fn press(edit app: App, key: Key) {
     :char('n') => app.choose_level(app.level_index + 1)
     :char('s') => app.show_next_stored()
     :char('b') => app.show_next_record()
+    :char('y') => app.copy_row()
     :escape => app.go_back()
     else => {}
   }

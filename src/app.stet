@@ -7,7 +7,7 @@ import ./progress { Progress, Work }
 import ./record { Record, Records, is_no_worse, is_recorded }
 import ./sheet { Refusal, Sheet }
 
-pub type Edit = nudge(Volts) | ground | add_step | remove_step | clear | undo | redo
+pub type Edit = nudge(Volts) | ground | add_step | paste | remove_step | clear | undo | redo
 
 pub type Page = menu | bench
 pub type Overlay = rules | quit_question
@@ -315,7 +315,7 @@ pub fn App.change(edit self, change: Edit) {
   }
 
   if @exhibit is not none { return }
-  apply(edit @sheets[@level_index], levels.all[@level_index], change) catch reason {
+  apply(edit @sheets[@level_index], levels.all[@level_index], change, @copied) catch reason {
     @refusal = reason
   }
 
@@ -324,11 +324,12 @@ pub fn App.change(edit self, change: Edit) {
   }
 }
 
-fn apply(edit sheet: Sheet, level: Level, change: Edit) {
+fn apply(edit sheet: Sheet, level: Level, change: Edit, copied: Voltages?) {
   match change {
     :nudge(volts) => sheet.set(level, sheet.voltages(level)[sheet.ring] + volts)
     :ground => sheet.set(level, 0)
     :add_step => sheet.add_step(level)
+    :paste => sheet.paste(level, copied else fail Refusal.nothing_copied)
     :remove_step => sheet.remove_step()
     :clear => sheet.clear(level)
     :undo => sheet.undo()

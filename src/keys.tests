@@ -30,6 +30,14 @@ test center_after {
   "+++uu-r"         => [0]
   "x"               => []
   "xu"              => [0]
+  "+y\r+\r+kp"      => [1, 2, 1, 3]
+  "+y+kp"           => [1, 2]
+  "+yxp"            => [1]
+  "+yupp"           => [0, 1, 1]
+  "+y+ycp"          => [0, 2]
+  "+y+upr"          => [1, 1]
+  "+y+upur"         => [1, 1]
+  "++upr"           => [2]
 }
 
 test "f turns the profile upside down, and back" {
@@ -84,7 +92,18 @@ fn Table.here(self, level: Level) -> Voltages {
   if @row == 0 { level.start } else { @steps[@row - 1] }
 }
 
-fn Table.change(edit self, level: Level, key: Str) {
+// Whether a step could be typed on this level.
+fn can_type(level: Level, step: Voltages) -> Bool {
+  for ring, wire in level.wiring {
+    if wire is :stuck and step[ring] != level.start[ring] { return false }
+    first = level.wiring.find(wire) else panic("it's one of them")
+    if wire is :a | :b | :c | :d and step[ring] != step[first] { return false }
+  }
+
+  true
+}
+
+fn Table.change(edit self, level: Level, key: Str, copied: Voltages?) {
   here = @here(level)
   var steps = @steps
   match key {
@@ -93,6 +112,10 @@ fn Table.change(edit self, level: Level, key: Str) {
     "0" => @set(level, 0)
     "\r" => {
       steps.insert(@row, here)
+      @become(steps, @row + 1)
+    }
+    "p" => if copied is some(step) and can_type(level, step) {
+      steps.insert(@row, step)
       @become(steps, @row + 1)
     }
     "x" | "\x7f" | "\x1b[3~" if @row > 0 => {
@@ -184,7 +207,7 @@ fn Game.play(edit self, key: Str) {
     _ if not @shown.is_empty() => @shown[0].move(key)
     else => {
       @tables[@level].move(key)
-      @tables[@level].change(level, key)
+      @tables[@level].change(level, key, @copied)
       if attempt.play(level, @tables[@level].steps).verdict is :solved(score) {
         steps = copy @tables[@level].steps[..score.steps]
         @solutions[@level].push_unique(Solution { steps, heating: score.heating })
@@ -221,7 +244,7 @@ fn press_both(edit player: Player, edit game: Game, key: Str) {
 const keyboard: List<Text> = [
   "+", "=", "-", "_", "0", "\r", "\r", "\r", "x", "\x7f", "\x1b[3~", "c", "u", "u", "u", "r", "r",
   "h", "j", "k", "l", "\x1b[A", "\x1b[B", "\x1b[C", "\x1b[D", "f", "s", "n", "\x1b", "?", "z",
-  "b", "b", "y", "y",
+  "b", "b", "y", "y", "p", "p",
 ]
 
 test "every key does what it does in the plain game" (seed: u64) {

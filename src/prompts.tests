@@ -6,6 +6,7 @@ import ./player { Player }
 
 const keyboard: List<Text> = [
   "+", "-", "0", "\r", "x", "c", "u", "r", "j", "l", "f", "s", "b", "n", " ", "\x1b", "?", "q", "y",
+  "p",
 ]
 
 const sizes: List<(Int, Int)> = [(80, 24), (80, 24), (120, 40), (79, 24), (80, 23), (60, 8)]

@@ -71,7 +71,13 @@ spec fn versions(steps: [Voltages], history: [Splice]) -> [[Voltages]] {
   versions(nearest, history[..history.size - 1]) + [nearest]
 }
 
-pub type Refusal = start_is_fixed | ring_is_stuck | out_of_range | no_record
+pub type Refusal =
+  | start_is_fixed
+  | ring_is_stuck
+  | out_of_range
+  | no_record
+  | nothing_copied
+  | breaks_wiring
 
 pub fn Sheet.new(take steps: List<Voltages>) -> Sheet { Sheet { row: min(steps.size, 1), steps } }
 
@@ -198,6 +204,12 @@ pub fn Sheet.add_step(edit self, level: Level) {
       + (old @steps)[old @row..]
 
   @change(Splice { at: @row, count: 0, steps: [@voltages(level)] })
+}
+
+// Adds a step below the cursor's row. It may come from a level that's wired differently.
+pub fn Sheet.paste(edit self, level: Level, voltages: Voltages) {
+  if not level.allows(voltages) { fail Refusal.breaks_wiring }
+  @change(Splice { at: @row, count: 0, steps: [voltages] })
 }
 
 pub fn Sheet.remove_step(edit self) {

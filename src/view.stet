@@ -65,7 +65,7 @@ fn show_page(app: App) {
 // The keys that README.md and NOTES.md give for editing a table.
 spec fn is_editing(key: Key) -> Bool {
   key is :enter | :delete | :backspace
-    or key is :char('+' | '=' | '-' | '_' | '0' | 'x' | 'c' | 'u' | 'r')
+    or key is :char('+' | '=' | '-' | '_' | '0' | 'p' | 'x' | 'c' | 'u' | 'r')
 }
 
 // A level's page is in sight, and the key has no modifier.

@@ -6,8 +6,10 @@ import server/scenarios {
   write_file,
 }
 import ./app { App }
+import ./landscape { Voltages }
 import ./levels
 import ./main
+import ./player { keys_for }
 import ./progress
 import ./record { SavedRecords }
 import ./sheet { Splice }
@@ -47,6 +49,13 @@ fn end(game: HostProcess, keys: Str, exit_code: Int) {
 
 fn files() -> List<Text> { main_host().edit_disk(disk => disk.files.keys()) }
 
+// The table that the next game would find on this level.
+fn saved_table(index: Size) -> List<Voltages> {
+  contents = read_file_bytes(save_file) else return [levels.all[index].start]
+  app = App.restore(progress.decode(contents) else panic("it's damaged")) else panic("it's unsound")
+  app.sheets[index].steps
+}
+
 fn expect_refusal(arguments: Str, words: [Str]) {
   ran = run_command(arguments)
   expect ran.exit_code == 1 and ran.stderr.contains("--no-save")
@@ -81,6 +90,34 @@ test "looking at a stored solution leaves nothing to come back to" with scenario
     press(second, "\rb", "You haven't solved this level yet.")
     expect screen(second).contains("     1    0    0   -1●   0    0    0    0    0    0")
     end(second, "q", 0)
+  })
+}
+
+test "copying isn't work that q would ask about" with scenarios {
+  on_machine(() => {
+    game = start(0, "--no-save")
+    press(game, "\rp", "Nothing has been copied yet.")
+    expect screen(game).contains("     1    0    0   -1●   0    0    0    0    0    0")
+    expect not screen(game).contains("\n     2 ")
+    press(game, "y", "Copied step 1.")
+    press(game, "ky", "Copied the start.")
+    end(game, "q", 0)
+  })
+}
+
+test "a step that's pasted from another level comes back, and the copy doesn't" with scenarios {
+  on_machine(() => {
+    step: Voltages = [0, 0, -1, -1, 0, 1, 1, -1, 0]
+    end(start(0), "jjjjjj\r{keys_for([step])}ynpq", 0)
+    expect saved_table(6) == [step] and saved_table(7) == [levels.all[7].start, step]
+
+    second = start(0)
+    press(second, "\r", "8. Half measures")
+    press(second, "p", "Nothing has been copied yet.")
+    expect screen(second).contains("     1    0    0   -2●   0    0    0   +2○   0    0")
+    expect screen(second).contains("     2    0    0   -1●  -1●   0   +1○  +1○  -1    0")
+    end(second, "uq", 0)
+    expect saved_table(7) == [levels.all[7].start]
   })
 }
 
@@ -176,11 +213,7 @@ test "the last edit is saved at a signal, or when the input ends" with scenarios
 }
 
 // The number of steps in the first level's saved table.
-fn saved_steps() -> Int {
-  contents = read_file_bytes(save_file) else return 1
-  app = App.restore(progress.decode(contents) else panic("it's damaged")) else panic("it's unsound")
-  app.sheets[0].steps.size
-}
+fn saved_steps() -> Int { saved_table(0).size }
 
 test "the save is never a second behind, even if the keys don't stop" with scenarios {
   on_machine(() => {

@@ -97,6 +97,8 @@ table explain(reason: Refusal) -> Str {
   :ring_is_stuck  => "That ring is stuck."
   :out_of_range   => "A ring goes from -4 to +4 volts."
   :no_record      => "You haven't solved this level yet."
+  :nothing_copied => "Nothing has been copied yet."
+  :breaks_wiring  => "The copied step doesn't fit this level's stuck rings or shared supplies."
 }
 
 fn show_status(app: App, verdict: Verdict) {
@@ -138,6 +140,7 @@ table edit_for(key: Key) -> Edit? {
   :char('-') or :char('_')            => :nudge(-1)
   :char('0')                          => :ground
   :enter                              => :add_step
+  :char('p')                          => :paste
   :char('x') or :delete or :backspace => :remove_step
   :char('c')                          => :clear
   :char('u')                          => :undo

@@ -38,6 +38,8 @@ It needs a terminal of at least 80 by 24.
 | Arrows, or `h` `j` `k` `l` | Move in the table. The profile shows the cursor's step |
 | `+` `-` `0` | Raise, lower or ground the ring |
 | Enter, `x` | Add a step below the cursor, or remove the cursor's step |
+| `y` | Copy the cursor's row, from your table or a record |
+| `p` | Paste it as a new step below the cursor, on any level whose wiring it fits |
 | `u` `r` `c` | Undo, redo, or clear the table |
 | Space | Play the table from the start |
 | `f` | Flip the profile, to see it as the negative clouds do |

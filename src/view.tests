@@ -52,9 +52,11 @@ test "a stuck ring says so" {
 
 test "each page lists its keys" {
   expect screen_after("").lines().last_items(2) == [
-    "←↑↓→ move  + - volts  Enter add step  x remove  u undo  r redo  c clear",
+    "←↑↓→ move + - volts Enter add step x remove u undo r redo c clear y copy p paste",
     "Space play  f flip  s solutions  b records  n next  Esc levels  ? rules  q quit",
   ]
+  expect screen_after("{first_solution}b").lines()[22]
+    == "←↑↓→ move  Enter make this your table  y copy"
   expect screen_after(escape).lines().last() == "↑↓ choose  Enter play  ? rules  q quit"
 }
 

@@ -269,6 +269,7 @@ test "a failed save is shown, makes q ask, and is tried again after an edit" wit
     scenarios.set_disk_fault(:full)
     press(game, "\r{gentle}", warning)
     expect screen(game).contains("Solved in 2 steps") and screen(game).contains("q quit")
+    expect screen(game).contains("y copy p paste")
     press(game, "\x1b", "15  Checkerboard")
     expect screen(game).contains(warning) and not screen(game).contains("…")
     press(game, "\rq", "Quit?")

@@ -57,18 +57,24 @@ pub fn show(app: App) {
 
 fn show_table_keys(app: App) {
   if app.shows_record() {
-    return look.show_keys([("←↑↓→", "move"), ("Enter", "make this your table")])
+    return look.show_keys([("←↑↓→", "move"), ("Enter", "make this your table"), ("y", "copy")])
   }
 
-  look.show_keys([
-    ("←↑↓→", "move"),
-    ("+ -", "volts"),
-    ("Enter", "add step"),
-    ("x", "remove"),
-    ("u", "undo"),
-    ("r", "redo"),
-    ("c", "clear"),
-  ])
+  // These only fit in 80 columns with a narrow gap, and another line would cost the table a row.
+  look.show_keys(
+    [
+      ("←↑↓→", "move"),
+      ("+ -", "volts"),
+      ("Enter", "add step"),
+      ("x", "remove"),
+      ("u", "undo"),
+      ("r", "redo"),
+      ("c", "clear"),
+      ("y", "copy"),
+      ("p", "paste"),
+    ],
+    gap: " ",
+  )
 }
 
 fn describe(goal: Goal) -> Text {

@@ -48,10 +48,10 @@ pub fn signed(number: Int) -> Text {
 }
 
 // Shows one line of keys, each with what it does.
-pub fn show_keys(keys: [(Str, Str)]) {
+pub fn show_keys(keys: [(Str, Str)], gap: Str = "  ") {
   var runs = List<Run>()
   for (key, action) in keys {
-    if not runs.is_empty() { runs.push(Run { text: "  ", style: muted }) }
+    if not runs.is_empty() { runs.push(Run { text: gap, style: muted }) }
     runs.push(Run { text: key, style: strong })
     runs.push(Run { text: " {action}", style: muted })
   }

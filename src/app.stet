@@ -75,6 +75,9 @@ pub type App {
     }
   }
 
+  // **Only copying changes the copy.**
+  claim every method except [copy_row] { @copied == old @copied }
+
 // Only the level that was open can have changed, and its records are no worse.
 pub spec fn App.is_safe_after(self, before: App) -> Bool {
   every index in 0..levels.all.size {
@@ -132,7 +135,9 @@ pub fn App.progress(self) -> Progress {
 
 // Returns none if anything in it couldn't have come from playing.
 pub fn App.restore(progress: Progress) -> App? {
-  claim if result is some(app) { app.page is :menu and app.progress() == progress }
+  claim if result is some(app) {
+    app.page is :menu and app.copied is none and app.progress() == progress
+  }
 
   // **Whatever game is saved, it's loaded again as it was.**
   claim every left: App {

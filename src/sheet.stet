@@ -50,6 +50,14 @@ pub spec fn Sheet.is_redo_of(self, before: Sheet) -> Bool {
   @future() + [@steps] == before.future() and @past() == before.past() + [before.steps]
 }
 
+// One edit has put this step below the cursor's row, and moved the cursor straight down to it.
+pub spec fn Sheet.is_paste_of(self, before: Sheet, voltages: Voltages) -> Bool {
+  @steps == before.steps[..before.row] + [voltages] + before.steps[before.row..]
+    and @row == before.row + 1
+    and @ring == before.ring
+    and @is_edit_of(before)
+}
+
 spec fn fits(splice: Splice, steps: [Voltages]) -> Bool { splice.at + splice.count <= steps.size }
 
 spec fn spliced(steps: [Voltages], splice: Splice) -> [Voltages] {
@@ -208,6 +216,9 @@ pub fn Sheet.add_step(edit self, level: Level) {
 
 // Adds a step below the cursor's row. It may come from a level that's wired differently.
 pub fn Sheet.paste(edit self, level: Level, voltages: Voltages) {
+  claim fails == not level.allows(voltages)
+  claim if fails { identical(self, old self) } else { @is_paste_of(old self, voltages) }
+
   if not level.allows(voltages) { fail Refusal.breaks_wiring }
   @change(Splice { at: @row, count: 0, steps: [voltages] })
 }

@@ -81,6 +81,12 @@ spec fn takes_record(app: App, key: Key, mods: Mods, has_room: Bool) -> Bool {
   key is :enter and reaches_bench(app, mods, has_room) and app.shows_record()
 }
 
+spec fn copies_row(app: App, key: Key, mods: Mods, has_room: Bool) -> Bool {
+  key == :char('y')
+    and (reaches_table(app, mods, has_room)
+      or (reaches_bench(app, mods, has_room) and app.shows_record()))
+}
+
 // `has_room` is false while the terminal is too small for a page, so that only quitting is offered.
 fn press(edit app: App, key: Key, mods: Mods, has_room: Bool) {
   // **No key touches another level, takes a star away, or does what can't be taken back.**
@@ -111,6 +117,30 @@ fn press(edit app: App, key: Key, mods: Mods, has_room: Bool) {
     earlier = (old app.sheets)[old app.level_index]
     (key != :char('u') or now.is_undo_of(earlier))
       and (key != :char('r') or now.is_redo_of(earlier))
+  }
+
+  // **Only y changes the copy,** to the cursor's row of the player's table or of a record.
+  claim if copies_row(old app, key, mods, has_room) {
+    shown = (old app).sheet()
+    app.copied == ([(old app).level().start] + shown.steps)[shown.row]
+  } else {
+    app.copied == old app.copied
+  }
+
+  // **Copying never changes a table, its history or a record.**
+  claim if key == :char('y') {
+    app.sheets == old app.sheets and app.records == old app.records
+  }
+
+  // **p adds exactly what was copied,** if the wiring can give it, and otherwise changes no table.
+  claim if key == :char('p') {
+    if reaches_table(old app, mods, has_room)
+        and old app.copied is some(voltages)
+        and (old app).level().allows(voltages) {
+      app.sheets[old app.level_index].is_paste_of((old app).sheet(), voltages)
+    } else {
+      app.sheets == old app.sheets
+    }
   }
 
   // **Work isn't thrown away without a yes.** Ctrl-C is the library's, and doesn't ask.

@@ -90,6 +90,15 @@ fn make_a_long_history() {
   game.quit()
 }
 
+// It takes the paste back, so that the next game finds the same table.
+fn paste_into_the_long_table() {
+  var game = Game.start(2)
+  game.press("\rury", "Copied step 1000.")  // Undo and redo take the cursor to the last step.
+  game.press("p", "  1001    0    0    0    0   +1")
+  game.press("uky", "Copied step 999.")
+  game.quit()
+}
+
 fn undo_the_long_history() {
   var game = Game.start(2)
   game.press("\r" + "u".repeat(1000), "     1    0    0    0    0    0")
@@ -107,5 +116,6 @@ fn main() {
   clear_and_close_the_terminal()
   undo_and_be_killed()
   make_a_long_history()
+  paste_into_the_long_table()
   undo_the_long_history()
 }

@@ -48,6 +48,9 @@ It needs a terminal of at least 80 by 24.
 | `n`, Esc | Go to the next level, or to the list |
 | `?` `q` | Show the whole model, or quit |
 
+The copy lasts until you copy another row or quit. `p` refuses a step that would move a stuck ring,
+or give different voltages to rings that share a supply.
+
 To solve the first level, open it with Enter and type `-` `h` `-` Enter `l` `-`.
 
 ## Saving
@@ -91,12 +94,18 @@ The proofs cover any level, any table and any key, and stop short of what's draw
 - Setting a ring changes it and those that share its supply, in that step, and nothing else. It's
   refused just for the start, a stuck ring, or a voltage beyond 4 either way. Adding or removing a
   step leaves the others as they are.
+- `y` copies the voltages of the cursor's row, in your table or a record, and never from a stored
+  solution. No other key changes the copy, and a loaded game has none. `y` changes no table, history
+  or record.
+- In your table, `p` adds exactly the copied voltages below the cursor's row as one edit, and moves
+  the cursor down to them. The other steps keep theirs. It's refused just when nothing has been
+  copied, or the step doesn't fit the level's wiring, and then no table or history changes.
 - `u` goes back through every table that led to this one, and `r` retraces them until the next edit.
 - Only an editing key changes a table or a record, and not in the menu, the rules, a stored solution
   or a record, or while the terminal is found to be too small. The exception is Enter on a record,
   which makes that your table as one edit. No key changes another level's.
-- Every table keeps to its level's wiring and to 4 volts either way, whether it was typed, brought
-  back or loaded. So does every table that `u` and `r` lead to.
+- Every table keeps to its level's wiring and to 4 volts either way, whether it was typed, pasted
+  into, brought back or loaded. So does every table that `u` and `r` lead to.
 - In play, a record changes only when your own table solves the level and beats it: by steps and
   then heating, or by heating and then steps. It's then that table, cut after the solving step.
 - Every record, even a loaded one, keeps to the wiring, and playing it gives the score that's kept
@@ -122,8 +131,9 @@ which can be beaten.
 
 ## What's only tested
 - That the trap agrees with a second, plain version of the model (model.tests).
-- Which key makes which edit, apart from `u` and `r`, where the cursor goes, and the order in which
-  `s` and `b` show tables. Random keys are compared with a plain version of the game (keys.tests).
+- Which key makes which edit and where the cursor goes, apart from what's said above of `u`, `r` and
+  `p`, and the order in which `s` and `b` show tables. Random keys are compared with a plain version
+  of the game (keys.tests).
 - Finding that the terminal is too small, and that keys do what the screen offers (prompts.tests).
 - The goal, the ledger, the table, the verdict and the profile's clouds, heat and dotted lines. They
   are read from the screen and compared with the plain model (readouts.tests).
@@ -134,8 +144,8 @@ which can be beaten.
   warning, and kills, power cuts and disk faults during a save (visits.tests).
 - The built game with a closed terminal, a kill, and 1,000 steps with 20,000 edits (test/run.stet).
   How quick the keys are at that size was measured by hand.
-- By examples: the pars, the menu, playing, restoring the terminal, and the colors of the charges
-  and the verdicts.
+- By examples: the pars, the menu, playing, what `y` and `p` say, restoring the terminal, and the
+  colors of the charges and the verdicts.
 
 ## The code
 | In src/ | What it has |

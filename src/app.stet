@@ -48,7 +48,8 @@ pub type App {
   claim @sheets.size == levels.all.size and @records.size == levels.all.size
   claim @level_index < levels.all.size
 
-  // **Every table keeps to its level's wiring,** whether it was typed, brought back or loaded.
+  // **Every table keeps to its level's wiring,** whether typed, pasted into, brought back or
+  // loaded.
   claim every index, sheet in @sheets { sheet.keeps_to(levels.all[index]) }
 
   // **Every record earns its score,** and one that's on the screen is the one that it says it is.

@@ -86,9 +86,10 @@ The proofs cover any level, any table and any key, and stop short of what's draw
 **The verdict**
 - A table counts as solved exactly when, at some step, the amount is exact and nothing is lost. Its
   score is that of the first such step, and no earlier step has lost a particle.
-- Any other table is told the first step that spills or combines too many, if it has one. If the
-  level starts with enough particles, a run is never just unfinished once too few are left for the
-  goal. Whether the rings can still bring them there isn't judged.
+- For any other table, the verdict names the first step that spills or combines too many. If there's
+  no such step, it's "Not solved yet".
+- "Not solved yet" means that enough particles are left for the goal, provided that the level began
+  with enough. It doesn't promise that the rings can still bring them to the center.
 
 **Your tables and records**
 - Setting a ring changes it and those that share its supply, in that step, and nothing else. It's
@@ -101,29 +102,35 @@ The proofs cover any level, any table and any key, and stop short of what's draw
   the cursor down to them. The other steps keep theirs. It's refused just when nothing has been
   copied, or the step doesn't fit the level's wiring, and then no table or history changes.
 - `u` goes back through every table that led to this one, and `r` retraces them until the next edit.
-- Only an editing key changes a table or a record, and not in the menu, the rules, a stored solution
-  or a record, or while the terminal is found to be too small. The exception is Enter on a record,
-  which makes that your table as one edit. No key changes another level's.
+- Only an editing key changes a table or a record, and only while your own table is on the screen.
+  The exception is Enter on a record, which makes that your table as one edit. No key changes
+  another level's table or records.
 - Every table keeps to its level's wiring and to 4 volts either way, whether it was typed, pasted
-  into, brought back or loaded. So does every table that `u` and `r` lead to.
+  into, brought back or loaded. So does every table that `u` and `r` lead to. The proofs rely on the
+  game's own check of whether a step fits the wiring, and that check is only tested.
 - In play, a record changes only when your own table solves the level and beats it: by steps and
   then heating, or by heating and then steps. It's then that table, cut after the solving step.
 - Every record, even a loaded one, keeps to the wiring, and playing it gives the score that's kept
   with it. The table that's shown as a record is that record.
-- A level has one star if it has records, and one more for each that's at or under its par.
+- A level has one star if it has records, one if its fewest steps are at or under par, and one if
+  its least heating is.
 
 **Saving**
 - Any game, turned into bytes and back, is accepted, and has the same tables, history, records and
   chosen level.
 - A change counts as saved only once a write of its bytes has succeeded.
-- No key of the game's quits but `y` at the question, unless every table, history and record equals
-  what counts as saved. Ctrl-C is the terminal library's, and quits without asking.
-- When saves happen, and all that the folder and the disk do, is only tested.
+- `q` quits without asking only if every table, history and record counts as saved. Otherwise it
+  takes a `y` at the question. Ctrl-C isn't covered, and never asks.
+- Work still counts as saved if its file is then removed or changed during play, so quitting can
+  lose it without a warning (see REVIEWS.md).
+- Loading the save at the start, when saves happen, and all that the folder and the disk do, are
+  only tested.
 
 **Crashes**
-- No index or sum in the game's own code goes out of range, apart from a counter that no table is
-  long enough to overflow, and working out a table always ends. That leaves the libraries, and the
-  calls of `panic`, which say what they assume.
+- Working out a table always ends.
+- No index or sum in the game's own code goes out of range. That doesn't cover the libraries, a few
+  counts that no real table is large enough to overflow, or the calls of `panic`, each of which says
+  what it assumes.
 
 ## What's checked by the build
 That both stored solutions solve their level, and keep to its wiring. They set the pars, some of

@@ -17,7 +17,7 @@ that it wasn't saved". The game still had all of the work when `q` was pressed.
 With one edit before `q`, the folder is made again and both stars come back.
 
 The loss is just as silent:
-- when the game ends by Ctrl-C or SIGTERM, or the cursor is moved before `q`;
+- when the game ends by Ctrl-C or SIGTERM, or the table's cursor is moved before `q`;
 - in the default folder under `$XDG_STATE_HOME`;
 - when the folder is replaced by an empty one, or by an older copy of itself;
 - when only `antiparticles.save` is removed. If it's cut short instead, the next game won't start.

@@ -46,3 +46,43 @@ All of it was on the built game, in a real terminal. Nothing else went wrong.
   in place of the terminal.
 - 20,000 edits, with 1,000 steps and then 3,000. A key took about 3 ms and 7 ms, and saves were at
   most 0.3 s apart.
+
+## 2027-01-09, a second review, at 5e9ee3a
+No new bug was found. The one above is still there. This review looked where the first didn't: at
+what's drawn, at slow and failing disks, and at the ways of naming the folder.
+
+### For the owner to decide
+Both need a slow disk, which was imitated by delaying the built game's system calls with strace.
+Neither broke a save.
+- **Should "killing the game loses at most the last second" hold on a slow disk?** NOTES.md's rule 7
+  makes no exception. Run `strace -f -o /dev/null -e inject=fsync:delay_enter=500000 tmp/main
+  --saves S`, so that each flush takes half a second. Press Enter and type gentle quickly. Send the
+  game SIGKILL 1.3 s after it says "Solved", and the next one has no stars. With 2 s flushes, that's
+  still so after 5 s. "Not saved" is never shown, since no save has taken 10 s. On that same disk,
+  `q`, Ctrl-C and SIGTERM wait about 7 s, and lose nothing.
+- **May a stalled disk freeze the game?** With `inject=renameat:delay_enter=12000000`, an edit is
+  followed by almost 12 s in which no key is answered. There's no warning, though NOTES.md says that
+  a save of 10 s has failed. The save does go through. A stalled `pwrite64` freezes it too, and is
+  then reported. A stalled flush leaves the keys working, but `q` then takes 20 s to ask.
+
+### Noticed, and harmless
+- Backspace doesn't remove a step on a terminal that sends it as Ctrl-H, even with `stty erase ^H`.
+  NOTES.md says that it works as `x`, and it does where it's sent as DEL.
+
+### What was tried
+All of it was on the built game, in a terminal.
+- 48,000 screens, from the stored solutions of all 15 levels with random changes, both ways up. The
+  profile's clouds, heat, paths, pairs and losses, the ledger, and each step's shake and heating
+  matched a separate model. That includes crowded ledgers and energies that are off the scale.
+- Every hint and the `?` page, read against the model. Playing a table through `?` and resizes.
+- 29 disk faults, such as a full or read-only disk, denied access, and failed flushes and locks.
+  Each was reported or did no harm. The stars that were saved before always came back.
+- 34 ways to lay out the folder, or to change it and then edit: links at each level of its path,
+  links that are repointed or left dangling, and missing parents. Also an empty, relative or
+  non-UTF-8 `XDG_STATE_HOME`, no `HOME`, and bad options.
+- Five games started at once on a new folder, of which just one ran. One save folder inside another.
+  A save from before copying and pasting was added, and the other way round.
+- Ctrl-Z in bash, followed by `fg`, `bg`, `kill` or `exit`. A terminal's replies, mouse and focus
+  reports, and unfinished escape sequences, none of which edited the table.
+- 20,000 edits on each of the 15 levels, and a record of 999 steps that was brought back 500 times.
+  The save was 9 MB and loaded in 0.1 s. A key took about 8 ms, and memory peaked at about 270 MB.

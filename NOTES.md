@@ -1,9 +1,7 @@
 # Notes
 
 ## Open questions about the spec
-- **Is refusing right, when a copied step doesn't fit the level's wiring?** A step from another level
-  may move a stuck ring, or give two voltages to rings that share a supply. Adding it would break
-  rule 9, and adjusting it would break rule 10. So `p` adds nothing, says why, and keeps the copy.
+None.
 
 ## Rules that must always hold
 1. No particle appears or vanishes. For each charge, trapped, combined and lost add up to the

@@ -1,60 +1,20 @@
 // Whole games, one after another or side by side, on a simulated machine.
 import unix { SignalKind }
-import extra/tui
-import server/scenarios {
-  HostProcess, becomes_true, main_host, read_file_bytes, run_command, start_command, wait,
-  write_file,
-}
+import server/scenarios { becomes_true, main_host, read_file_bytes, run_command, wait, write_file }
 import ./app { App }
 import ./landscape { Voltages }
 import ./levels
-import ./main
+import ./machine {
+  ctrl_c, end, gentle, on_machine, press, save_file, saved_steps, saved_table, screen, start,
+}
 import ./player { keys_for }
 import ./progress
 import ./record { SavedRecords }
 import ./sheet { Splice }
 
-const gentle = "-h-\rl-"
-const ctrl_c = "\x03"
 const warning = "Not saved: antiparticles.save can't be written: the disk is full"
-const save_file = "saves/antiparticles.save"
-
-fn on_machine(settings: [Str] = [], scene: fn()) {
-  scenarios.run(main.main, autostart: false, settings: settings, scene: scene)
-}
-
-fn screen(game: HostProcess) -> Text {
-  var pane = tui.Pane.new(80, 24, 0)
-  _ = pane.push(game.terminal_output().bytes)
-  pane.frame(0).text()
-}
-
-// Types the keys, and waits for the screen to show the text.
-fn press(game: HostProcess, keys: Str, expected: Str) {
-  game.type_text(keys)
-  expect becomes_true(1s, () => screen(game).contains(expected))
-}
-
-// Starts a game, and waits for the list to show this many stars.
-fn start(stars: Int, arguments: Str = "--saves saves") -> HostProcess {
-  game = start_command(arguments, has_terminal: true)
-  press(game, "", " {stars} of 45 ★")
-  game
-}
-
-fn end(game: HostProcess, keys: Str, exit_code: Int) {
-  game.type_text(keys)
-  expect game.wait_for_exit(1s) == exit_code
-}
 
 fn files() -> List<Text> { main_host().edit_disk(disk => disk.files.keys()) }
-
-// The table that the next game would find on this level.
-fn saved_table(index: Size) -> List<Voltages> {
-  contents = read_file_bytes(save_file) else return [levels.all[index].start]
-  app = App.restore(progress.decode(contents) else panic("it's damaged")) else panic("it's unsound")
-  app.sheets[index].steps
-}
 
 fn expect_refusal(arguments: Str, words: [Str]) {
   ran = run_command(arguments)
@@ -211,9 +171,6 @@ test "the last edit is saved at a signal, or when the input ends" with scenarios
     end(start(2), ctrl_c, 130)
   })
 }
-
-// The number of steps in the first level's saved table.
-fn saved_steps() -> Int { saved_table(0).size }
 
 test "the save is never a second behind, even if the keys don't stop" with scenarios {
   on_machine(() => {

@@ -1,7 +1,10 @@
 // Whole games in which something else removes or changes the save.
 import io
-import server/scenarios { HostProcess, main_host, read_file, wait, write_file }
-import ./machine { ctrl_c, end, gentle, on_machine, press, save_file, saved_steps, start }
+import server/scenarios { HostProcess, main_host, read_file, read_file_bytes, wait, write_file }
+import ./app { App }
+import ./machine { ctrl_c, end, gentle, on_machine, press, save_file, saved_steps, screen, start }
+import ./player { Player }
+import ./progress { Work }
 
 type Removal = folder | file | swap_for_empty
 
@@ -85,6 +88,108 @@ test "q asks about loaded work, if its save has gone and can't be written" with 
     } else {
       end(game, "y", 0)
       expect game.stderr().contains("Not saved") and read_file("saves") == "plain"
+    }
+  })
+}
+
+table Move | keys: Str {
+  solve    | "c-h-\rl-"
+  add_step | "\r"
+  undo     | "u"
+  look     | "f"
+  go_on    | "n"
+}
+
+type DiskState = sound | full | fails_last_flush
+
+type Event = play(Move) | remove(Removal) | block_folder | set_disk(DiskState)
+type Events = List<Event> where it.size <= 12
+
+// A game, and what the test knows about it. The player gets the same keys, and has no disk.
+data Visit { game: HostProcess, player: Player, disk: DiskState = :sound, is_blocked: Bool = false }
+
+fn set_disk(state: DiskState) {
+  fault: scenarios.DiskFault = match state {
+    :sound => :ok
+    :full => :full
+    :fails_last_flush => :error_after(1)
+  }
+
+  scenarios.set_disk_fault(fault, optional: true)
+}
+
+// Only the game meets the disk's faults, and it never has to win a race.
+fn Visit.undergo(edit self, event: Event) {
+  set_disk(:sound)
+  match event {
+    :play(move) => {
+      @game.type_text(move.keys)
+      _ = @player.press(move.keys)
+    }
+    :remove(removal) => {
+      @unblock()
+      remove(removal)
+    }
+    :block_folder => {
+      @unblock()
+      put_file_in_place_of_folder()
+      @is_blocked = true
+    }
+    :set_disk(state) => @disk = state
+  }
+
+  set_disk(@disk)
+  wait(1s)
+}
+
+fn Visit.unblock(edit self) {
+  if @is_blocked { scenarios.remove_file("saves") }
+  @is_blocked = false
+  main_host().run_function(() => io.make_folders("saves"))
+}
+
+// The work that the next game would start with.
+fn work_in_folder() -> List<Work>? {
+  contents = read_file_bytes(save_file) else return App.new().progress().work
+  progress.decode(contents)?.work
+}
+
+test "whatever happens to the save, the work ends up in the folder, or the player is told" (
+  has_earlier_save: Bool,
+  events: Events,
+  ending: Ending?,
+) with scenarios {
+  on_machine(() => {
+    var player = Player.new()
+    if has_earlier_save {
+      end(solve(), "q", 0)
+      _ = player.press(gentle)
+      player.app = App.restore(player.app.progress()) else panic("it was played")
+      _ = player.press("\r")
+    }
+
+    game = start(if has_earlier_save { 2 } else { 0 })
+    press(game, "\r", "1. First carry")
+    var visit = Visit { game, player }
+    for event in events { visit.undergo(event) }
+
+    var has_asked = false
+    if ending is some(way) {
+      leave(game, way)
+    } else {
+      game.type_text("q")
+      has_asked = game.wait_for_exit(1s) is none
+      if has_asked { expect screen(game).contains("Quit?") }
+      end(game, "y", 0)
+    }
+
+    is_told =
+      (if ending == :ctrl_z_and_kill { screen(game) } else { game.stderr() }).contains("Not saved")
+    is_kept = work_in_folder() == visit.player.app.progress().work
+    if visit.disk is :sound and not visit.is_blocked {
+      expect is_kept and not is_told and not has_asked
+    } else if not is_kept {
+      expect is_told and (has_asked or ending is not none)
     }
   })
 }

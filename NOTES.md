@@ -20,6 +20,7 @@ None.
    +4 volts.
 10. A step that `p` adds has exactly the voltages that were copied, and the other steps keep theirs.
 11. Copying never changes a table, its history or a record.
+12. Unless it's killed, the game ends with my work in the folder, or tells me that it wasn't saved.
 
 ## Other rules that a player would notice
 The game's `?` page (src/screen/rules.stet) gives the model. Besides that:
@@ -58,6 +59,8 @@ The game's `?` page (src/screen/rules.stet) gives the model. Besides that:
   A game that ends with a failed save says so on standard error, and keeps its usual exit code.
 - `q` saves first, and asks only if edits would still be lost. Choosing a level isn't an edit.
   Ctrl-C never asks. Ctrl-Z saves before it suspends the game.
+- At `q`, at every other ending and at Ctrl-Z, a save that has gone is written again, even with no
+  new edit. A game that has never had a save, and has nothing to keep, writes none.
 - If the folder is removed or replaced during play, the next save makes it and claims it again. That
   save fails if another game is using the new folder, or has saved in it.
 - While the terminal is too small for the game, the only keys that work are those for quitting.

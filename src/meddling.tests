@@ -92,6 +92,17 @@ test "q asks about loaded work, if its save has gone and can't be written" with 
   })
 }
 
+test "a game that has never had a save, and has nothing to keep, writes none" with scenarios {
+  is_removed = each(false, true)
+  on_machine(() => {
+    game = start(0)
+    if is_removed { remove(:folder) }
+    end(game, "\rq", 0)
+    expect game.stderr() == "" and read_file_bytes(save_file) is none
+    expect main_host().run_function(() => io.exists("saves")) != is_removed
+  })
+}
+
 table Move | keys: Str {
   solve    | "c-h-\rl-"
   add_step | "\r"

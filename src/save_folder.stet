@@ -38,21 +38,29 @@ pub fn SaveFolder.open(path: Path) -> SaveFolder fails Trouble {
     }
   }
 
-  contents: List<u8>? = folder.read(file_name) catch e {
-    if e.reason != :missing {
-      fail Trouble { reason: "{file_name} can't be read: {e.reason}" }
-    }
-
-    none
+  contents = read_save(folder) catch e {
+    fail Trouble { reason: "{file_name} can't be read: {e.reason}" }
   }
 
   SaveFolder { path, folder, lock, contents }
+}
+
+fn read_save(folder: io.Folder) -> List<u8>? fails io.Error {
+  folder.read(file_name) catch io.Error { reason: :missing, .. } { none }
 }
 
 pub fn SaveFolder.load(self) -> App fails Trouble {
   contents = @contents else return App.new()
   if progress.decode(contents) is some(saved) and App.restore(saved) is some(app) { return app }
   fail Trouble { reason: "{file_name} is damaged" }
+}
+
+// False if the save has gone, or that can't be told. It looks where the next game would, and
+// neither makes nor claims a folder.
+pub fn SaveFolder.is_as_left(self) -> Bool {
+  if @contents is none { return true }
+  found = read_save(io.Folder.open_to_read(@path)) catch _ { return false }
+  found is not none
 }
 
 // Whatever happens, the file is then the old save or the new one, and never a part of either.
@@ -84,5 +92,6 @@ fn SaveFolder.reopen(edit self) {
     fail Trouble { reason: "another game has saved in the folder" }
   }
 
-  self = reopened
+  @folder = take reopened.folder
+  @lock = take reopened.lock
 }

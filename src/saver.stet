@@ -19,6 +19,7 @@ pub shared port Saves = Outbox {
   close,
   next,
   finish,
+  forget_saved,
   saved_work,
   failure,
   is_settled,
@@ -33,18 +34,19 @@ default Saves = Outbox.new(App.new().progress(), none)
 pub type Outbox {
   // This waits here until `run` takes it.
   folder: SaveFolder?,
-  // What the next game would find.
-  saved: Progress,
+  // What the next game would find. It's none from when the save is missed until it's written again.
+  saved: Progress?,
   // Only the latest offer is kept, since it includes the earlier ones.
   waiting: Progress? = none,
   is_writing: Bool = false,
+  // The game may be about to end, so there's no pause, and the folder is looked at first.
   is_hurried: Bool = false,
   // A closed outbox ignores offers.
   is_open: Bool,
   // Why the last save failed, if it did.
   failure: Text? = none,
 }
-  claim every method except [finish] { @saved == old @saved }
+  claim every method except [finish, forget_saved] { @saved == old @saved }
 
 pub fn Outbox.new(take saved: Progress, take folder: SaveFolder?) -> Outbox {
   Outbox { is_open: folder is not none, folder, saved }
@@ -83,7 +85,15 @@ fn Outbox.finish(edit self, take progress: Progress, take failure: Text?) {
   changed.wake_all()
 }
 
-pub fn Outbox.saved_work(self) -> List<Work> { @saved.work }
+fn Outbox.forget_saved(edit self) {
+  claim @saved is none
+
+  @saved = none
+}
+
+// With no save, the next game starts afresh.
+pub fn Outbox.saved_work(self) -> List<Work> { @saved?.work else App.new().progress().work }
+
 pub fn Outbox.failure(self) -> Text? { @failure }
 fn Outbox.is_settled(self) -> Bool { @waiting is none and not @is_writing }
 fn Outbox.has_job(self) -> Bool { @waiting is not none or not @is_open }
@@ -91,7 +101,7 @@ fn Outbox.is_hurried(self) -> Bool { @is_hurried }
 
 pub fn save_soon(take progress: Progress) { Saves.offer(progress, false) }
 
-// Returns once it has been saved, or saving it has failed.
+// Returns once the folder is known to hold it, or saving it has failed.
 pub fn save_now(take progress: Progress) {
   Saves.offer(progress, true)
   _ = changed.wait_until(forever, () => Saves.is_settled())
@@ -108,18 +118,23 @@ pub fn run() {
   var folder = Saves.take_folder() else return
   tasks.uncanceled(forever, () => {
     while changed.wait_until(forever, () => Saves.has_job()) and not Saves.is_settled() {
-      offered = Saves.next() else continue
-      Saves.finish(offered, write(edit folder, offered))
-      _ = changed.wait_until(pause, () => Saves.is_hurried())
+      if tasks.limit_waits(time_to_save, () => save_next(edit folder)) {
+        _ = changed.wait_until(pause, () => Saves.is_hurried())
+      }
     }
   })
 }
 
+// Returns false if nothing had to be written.
+fn save_next(edit folder: SaveFolder) -> Bool {
+  if Saves.is_hurried() and not folder.is_as_left() { Saves.forget_saved() }
+  offered = Saves.next() else return false
+  Saves.finish(offered, write(edit folder, offered))
+  true
+}
+
 // Returns why it failed, if it did.
 fn write(edit folder: SaveFolder, offered: Progress) -> Text? {
-  tasks.limit_waits(time_to_save, () => folder.save(progress.encode(offered))) catch e {
-    return e.reason
-  }
-
+  folder.save(progress.encode(offered)) catch e { return e.reason }
   none
 }

@@ -1,10 +1,14 @@
 // Whole games in which something else removes or changes the save.
 import io
-import server/scenarios { HostProcess, main_host, read_file, read_file_bytes, wait, write_file }
+import server/scenarios {
+  HostProcess, becomes_true, main_host, read_file, read_file_bytes, wait, write_file,
+}
 import ./app { App }
 import ./machine { ctrl_c, end, gentle, on_machine, press, save_file, saved_steps, screen, start }
 import ./player { Player }
 import ./progress { Work }
+
+const warning = "Not saved: something else changed the save. Move it away to save this game."
 
 type Removal = folder | file | swap_for_empty
 
@@ -100,6 +104,161 @@ test "a game that has never had a save, and has nothing to keep, writes none" wi
     end(game, "\rq", 0)
     expect game.stderr() == "" and read_file_bytes(save_file) is none
     expect main_host().run_function(() => io.exists("saves")) != is_removed
+  })
+}
+
+// The save that a game leaves after these keys on the first level.
+fn save_after(keys: Str) -> List<u8> {
+  var player = Player.new()
+  _ = player.press(keys)
+  progress.encode(player.app.progress())
+}
+
+fn saved_bytes() -> List<u8> { read_file_bytes(save_file) else panic("nothing was saved") }
+
+fn move_save_away() { main_host().run_function(() => io.rename(save_file, "away")) }
+
+fn expect_no_warning_soon(game: HostProcess) {
+  expect becomes_true(1s, () => not screen(game).contains("Not saved"))
+}
+
+test "a save that's copied in is left alone, and q doesn't ask a game with no work" with scenarios {
+  chooses_level = each(true, false)
+  on_machine(() => {
+    game = start(0)
+    theirs = save_after(gentle)
+    write_file(save_file, theirs)
+    if chooses_level { press(game, "j", warning) }
+    end(game, "q", 0)
+    expect game.stderr().contains("Not saved") and saved_bytes() == theirs
+    end(start(2), "q", 0)
+  })
+}
+
+type Change = other_save | cut_short | emptied | added_to | swap_for_other_save
+
+// Returns the bytes that it leaves in the save's place.
+fn change_save(change: Change) -> List<u8> {
+  before = read_file_bytes(save_file) else save_after(gentle)
+  theirs = match change {
+    :other_save | :swap_for_other_save => save_after("+")
+    :cut_short => copy before.first_items(20)
+    :emptied => []
+    :added_to => before + [0]
+  }
+
+  if change is :swap_for_other_save { remove(:swap_for_empty) }
+  write_file(save_file, theirs)
+  theirs
+}
+
+test "q asks if the save has been changed, and saves once that's moved away" with scenarios {
+  change = each(Change.all)
+  on_machine(() => {
+    game = solve()
+    theirs = change_save(change)
+    press(game, "q", "Quit?")
+    press(game, "n", "Solved in 2 steps")
+    wait(1s)
+    expect screen(game).lines().last() == warning and saved_bytes() == theirs
+
+    move_save_away()
+    game.type_text("k")
+    expect_no_warning_soon(game)
+    end(game, "q", 0)
+    expect game.stderr() == ""
+    end(start(2), "q", 0)
+  })
+}
+
+test "every ending leaves a changed save alone, and says so" with scenarios {
+  ending = each(Ending.all)
+  on_machine(() => {
+    game = solve()
+    theirs = change_save(:other_save)
+    leave(game, ending)
+    expect game.stderr().contains("Not saved") == (ending != :ctrl_z_and_kill)
+    expect saved_bytes() == theirs
+  })
+}
+
+test "the save that was loaded is no longer the game's own, once it has saved" with scenarios {
+  on_machine(() => {
+    end(solve(), "q", 0)
+    backup = saved_bytes()
+    game = start(2)
+    press(game, "\rc", "Not solved yet.")
+    wait(1s)
+    write_file(save_file, backup)
+    press(game, "q", "Quit?")
+    end(game, "y", 0)
+    expect saved_bytes() == backup
+  })
+}
+
+test "the warning goes at the next key, once the game's own bytes are back" with scenarios {
+  change = each(Change.other_save, Change.swap_for_other_save)
+  on_machine(() => {
+    game = solve()
+    mine = saved_bytes()
+    _ = change_save(change)
+    press(game, "\r", warning)
+    write_file(save_file, mine)
+    game.type_text("k")
+    expect_no_warning_soon(game)
+    expect saved_steps() == 3
+    end(game, "q", 0)
+  })
+}
+
+test "an exact copy of the save is the game's own" with scenarios {
+  on_machine(() => {
+    game = solve()
+    write_file("copy", saved_bytes())
+    main_host().run_function(() => io.rename("copy", save_file))
+    game.type_text("\r")
+    expect scenarios.consistently(1s, () => not screen(game).contains("Not saved"))
+    end(game, "q", 0)
+    expect game.stderr() == "" and saved_steps() == 3
+    end(start(2), "q", 0)
+  })
+}
+
+test "a save that failed at its last flush is still the game's own" with scenarios {
+  on_machine(() => {
+    game = solve()
+    scenarios.set_disk_fault(:error_after(1))
+    press(game, "\r", "Not saved")
+    expect saved_steps() == 3
+
+    scenarios.set_disk_fault(:ok)
+    game.type_text("\r")
+    expect_no_warning_soon(game)
+    end(game, "q", 0)
+    expect game.stderr() == "" and saved_steps() == 4
+  })
+}
+
+test "once the save has been missed, q asks about all work until a save succeeds" with scenarios {
+  was_changed = each(false, true)
+  on_machine(() => {
+    game = solve()
+    mine = saved_bytes()
+    if was_changed {
+      _ = change_save(:other_save)
+      press(game, "n", warning)
+      write_file(save_file, mine)
+      scenarios.set_disk_fault(:full)
+    } else {
+      remove(:file)
+      scenarios.set_disk_fault(:error_after(1))
+      press(game, "n", "Not saved")
+    }
+
+    expect saved_steps() == 2
+    press(game, "q", "Quit?")
+    end(game, "y", 0)
+    expect game.stderr().contains("Not saved")
   })
 }
 

@@ -32,6 +32,9 @@ fn put_file_in_place_of_folder() {
 // The ways to leave that never ask.
 type Ending = ctrl_c | sigterm | hangup | end_of_input | ctrl_z_and_kill
 
+// Here none stands for q.
+const quit_or_ending: List<Ending?> = [none] + Ending.all.map(ending => some(ending))
+
 fn leave(game: HostProcess, ending: Ending) {
   match ending {
     :ctrl_c => game.type_text(ctrl_c)
@@ -63,7 +66,7 @@ fn solve() -> HostProcess {
 
 test "a save that has gone is written again on leaving, with no new edit" with scenarios {
   removal = each(Removal.all)
-  ending: Ending? = each([none] + Ending.all.map(way => some(way)))
+  ending = each(quit_or_ending)
   on_machine(() => {
     first = solve()
     remove(removal)
@@ -272,11 +275,27 @@ table Move | keys: Str {
 
 type DiskState = sound | full | fails_last_flush
 
-type Event = play(Move) | remove(Removal) | block_folder | set_disk(DiskState)
+type Event =
+  | play(Move)
+  | remove(Removal)
+  | block_folder
+  | change(Change)
+  | put_back
+  | set_disk(DiskState)
+
 type Events = List<Event> where it.size <= 12
 
 // A game, and what the test knows about it. The player gets the same keys, and has no disk.
-data Visit { game: HostProcess, player: Player, disk: DiskState = :sound, is_blocked: Bool = false }
+data Visit {
+  game: HostProcess,
+  player: Player,
+  disk: DiskState = :sound,
+  is_blocked: Bool = false,
+  // The last bytes that the game was seen to have in the folder.
+  mine: List<u8>?,
+  // What has been put in their place, while it's there.
+  theirs: List<u8>? = none,
+}
 
 fn set_disk(state: DiskState) {
   fault: scenarios.DiskFault = match state {
@@ -299,17 +318,34 @@ fn Visit.undergo(edit self, event: Event) {
     :remove(removal) => {
       @unblock()
       remove(removal)
+      @theirs = none
     }
     :block_folder => {
       @unblock()
       put_file_in_place_of_folder()
-      @is_blocked = true
+      (@is_blocked, @theirs) = (true, none)
+    }
+    :change(change) => {
+      @unblock()
+      @theirs = change_save(change)
+    }
+    :put_back => if copy @mine is some(mine) {
+      @unblock()
+      write_file(save_file, mine)
+      @theirs = none
     }
     :set_disk(state) => @disk = state
   }
 
   set_disk(@disk)
   wait(1s)
+  @expect_theirs_untouched()
+  if @theirs is none and read_file_bytes(save_file) is some(written) { @mine = written }
+}
+
+fn Visit.expect_theirs_untouched(self) {
+  if @theirs is some(theirs) { expect saved_bytes() == theirs }
+  if @is_blocked { expect read_file("saves") == "plain" }
 }
 
 fn Visit.unblock(edit self) {
@@ -324,11 +360,11 @@ fn work_in_folder() -> List<Work>? {
   progress.decode(contents)?.work
 }
 
-test "whatever happens to the save, the work ends up in the folder, or the player is told" (
+test "whatever happens to the save, no work is lost without a word" (
   has_earlier_save: Bool,
   events: Events,
-  ending: Ending?,
 ) with scenarios {
+  ending = each(quit_or_ending)
   on_machine(() => {
     var player = Player.new()
     if has_earlier_save {
@@ -340,7 +376,7 @@ test "whatever happens to the save, the work ends up in the folder, or the playe
 
     game = start(if has_earlier_save { 2 } else { 0 })
     press(game, "\r", "1. First carry")
-    var visit = Visit { game, player }
+    var visit = Visit { game, player, mine: read_file_bytes(save_file) }
     for event in events { visit.undergo(event) }
 
     var has_asked = false
@@ -353,13 +389,18 @@ test "whatever happens to the save, the work ends up in the folder, or the playe
       end(game, "y", 0)
     }
 
-    is_told =
-      (if ending == :ctrl_z_and_kill { screen(game) } else { game.stderr() }).contains("Not saved")
-    is_kept = work_in_folder() == visit.player.app.progress().work
-    if visit.disk is :sound and not visit.is_blocked {
+    visit.expect_theirs_untouched()
+    work = visit.player.app.progress().work
+    is_kept = work_in_folder() == work
+    is_told = game.stderr().contains("Not saved")
+    is_killed = ending == :ctrl_z_and_kill
+    if visit.theirs is not none {
+      expect is_told or is_killed
+      expect has_asked == (ending is none and work != App.new().progress().work)
+    } else if visit.disk is :sound and not visit.is_blocked {
       expect is_kept and not is_told and not has_asked
     } else if not is_kept {
-      expect is_told and (has_asked or ending is not none)
+      expect (is_told or is_killed) and has_asked == (ending is none)
     }
   })
 }

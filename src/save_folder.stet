@@ -71,6 +71,11 @@ pub fn SaveFolder.save(edit self, take contents: List<u8>) fails Trouble {
       and written == old contents
   }
 
+  // **No save is overwritten unless it has just been read, and is this game's own.**
+  claim before io.Folder.save(_, _, _, _, _) {
+    last read_save(_) returned found and (found is none or found == old @contents)
+  }
+
   {
     if not @is_in_place() { @reopen() }
     @folder.save(file_name, contents)

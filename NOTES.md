@@ -1,7 +1,9 @@
 # Notes
 
 ## Open questions about the spec
-None.
+- **Is the save that was loaded still the game's own, once the game has written a newer one?** Its
+  own bytes are "those that it loaded or last wrote". That's taken to mean whichever came last, so
+  a backup from before the game that's put back during play is left alone, like any other save.
 
 ## Rules that must always hold
 1. No particle appears or vanishes. For each charge, trapped, combined and lost add up to the
@@ -21,6 +23,7 @@ None.
 10. A step that `p` adds has exactly the voltages that were copied, and the other steps keep theirs.
 11. Copying never changes a table, its history or a record.
 12. Unless it's killed, the game ends with my work in the folder, or tells me that it wasn't saved.
+13. The game never overwrites a save that it finds isn't its own.
 
 ## Other rules that a player would notice
 The game's `?` page (src/screen/rules.stet) gives the model. Besides that:
@@ -62,6 +65,11 @@ The game's `?` page (src/screen/rules.stet) gives the model. Besides that:
 - At `q`, at every other ending and at Ctrl-Z, a save that has gone is written again, even with no
   new edit. A game that has never had a save, and has nothing to keep, writes none.
 - If the folder is removed or replaced during play, the next save makes it and claims it again. That
-  save fails if another game is using the new folder, or has saved in it.
+  save fails if another game is using the new folder. One that has another save isn't claimed.
+- The game's own bytes are those that it loaded or last wrote, even in a save that failed. At each
+  save, at `q`, at every other ending and at Ctrl-Z, any other file is left alone, sound or damaged,
+  and that's a failed save. So is a link, a folder or a file that can't be read in the save's place.
+- Once the save has been found gone or changed, or couldn't be looked at, `q` asks if the game holds
+  any edit or record, made now or loaded. That lasts until a save succeeds.
 - While the terminal is too small for the game, the only keys that work are those for quitting.
 - `=` and `_` work as `+` and `-`, and Delete and Backspace as `x`.

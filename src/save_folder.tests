@@ -1,3 +1,4 @@
+import file_details
 import system { FakeDisk }
 
 with Fs, Disk, FileInfo, FileControl = FakeDisk.new()
@@ -15,7 +16,7 @@ test "a missing folder is made, and the next game finds what was saved in it" {
 
 test "a folder has one game at a time" {
   first = SaveFolder.open("saves")
-  expect SaveFolder.open("saves") fails Trouble { reason: "another game is using it" }
+  expect SaveFolder.open("saves") fails Trouble { reason: "another game is using it", .. }
   _ = take first
   expect SaveFolder.open("saves").contents is none
 }
@@ -31,7 +32,7 @@ test "a folder that has gone is made and locked again" {
   if each(true, false) { io.remove_tree("saves") } else { io.rename("saves", "moved") }
   game.save([2])
   expect io.read("saves/{file_name}") == [2]
-  expect SaveFolder.open("saves") fails Trouble { reason: "another game is using it" }
+  expect SaveFolder.open("saves") fails Trouble { reason: "another game is using it", .. }
 }
 
 test "saving fails while a file is in the folder's place, and works once the folder is back" {
@@ -51,8 +52,62 @@ test "a game whose folder was replaced doesn't overwrite the game that has the n
   io.remove_tree("saves")
   var second = SaveFolder.open("saves")
   second.save([2])
-  expect first.save([3]) fails Trouble { reason: "another game is using it" }
+  expect first.save([3]) fails Trouble { reason: "another game is using it", .. }
   _ = take second
-  expect first.save([3]) fails Trouble { reason: "another game has saved in the folder" }
+  expect first.save([3]) fails Trouble { reason: not_own, .. }
+  expect io.read("saves/{file_name}") == [2]
+}
+
+test "a link or a folder in the save's place isn't the game's own" {
+  var game = SaveFolder.open("saves")
+  game.save([1])
+  io.rename("saves/{file_name}", "saves/moved")
+  if each(true, false) {
+    file_details.make_symlink("moved", "saves/{file_name}")
+  } else {
+    io.make_folders("saves/{file_name}")
+  }
+
+  expect not game.is_as_left()
+  expect game.save([2]) fails Trouble { reason: not_own, has_own_save: false }
+  expect io.read("saves/moved") == [1]
+}
+
+test "a save that can't be read isn't overwritten" {
+  var game = SaveFolder.open("saves")
+  game.save([1])
+  Fs.denied = ["saves/{file_name}"]
+  expect not game.is_as_left()
+  expect game.save([2]) fails Trouble { has_own_save: false, .. }
+  Fs.denied = []
+  expect game.is_as_left()
+}
+
+test "after failed saves, the game's own bytes are the last that were in place" {
+  var game = SaveFolder.open("saves")
+  game.save([1])
+  Fs.syncs_before_failure = 1
+  expect game.save([2]) fails Trouble { has_own_save: true, .. }
+  io.rename("saves/{file_name}", "away", durable: false)
+  expect game.save([3]) fails Trouble { has_own_save: false, .. }
+  Fs.syncs_before_failure = none
+
+  io.save("saves/{file_name}", [1])
+  expect game.save([4]) fails Trouble { reason: not_own, .. }
+  io.rename("away", "saves/{file_name}")
+  game.save([4])
+  expect io.read("saves/{file_name}") == [4]
+}
+
+test "a failed save is the game's own, even if it couldn't be read back at the time" {
+  var game = SaveFolder.open("saves")
+  Fs.syncs_before_failure = 1
+  Fs.read.answer_next(:failed(:missing))  // This is the read before the write.
+  Fs.read.answer_next(:failed(:denied))
+  expect game.save([1]) fails Trouble { .. }
+  expect game.contents is none and io.read("saves/{file_name}") == [1]
+
+  Fs.syncs_before_failure = none
+  game.save([2])
   expect io.read("saves/{file_name}") == [2]
 }

@@ -34,7 +34,7 @@ default Saves = Outbox.new(App.new().progress(), none)
 pub type Outbox {
   // This waits here until `run` takes it.
   folder: SaveFolder?,
-  // What the next game would find. It's none from when the save is missed until it's written again.
+  // What the next game would find. It's none once the save is missed, until one succeeds.
   saved: Progress?,
   // Only the latest offer is kept, since it includes the earlier ones.
   waiting: Progress? = none,
@@ -135,6 +135,10 @@ fn save_next(edit folder: SaveFolder) -> Bool {
 
 // Returns why it failed, if it did.
 fn write(edit folder: SaveFolder, offered: Progress) -> Text? {
-  folder.save(progress.encode(offered)) catch e { return e.reason }
+  folder.save(progress.encode(offered)) catch e {
+    if not e.has_own_save { Saves.forget_saved() }
+    return e.reason
+  }
+
   none
 }

@@ -1,4 +1,5 @@
 // Whole games, one after another or side by side, on a simulated machine.
+import sim
 import unix { SignalKind }
 import server/scenarios { becomes_true, main_host, read_file_bytes, run_command, wait, write_file }
 import ./app { App }
@@ -188,6 +189,7 @@ test "the save is never a second behind, even if the keys don't stop" with scena
 }
 
 test "Ctrl-Z doesn't leave an edit waiting to be saved" with scenarios {
+  sim.set_max_delay(0ms)  // Otherwise each of a save's calls takes 2 of the 10 ms.
   on_machine(() => {
     game = start(0)
     game.type_text("\r\r")

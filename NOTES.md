@@ -4,6 +4,10 @@
 - **Is the save that was loaded still the game's own, once the game has written a newer one?** Its
   own bytes are "those that it loaded or last wrote". That's taken to mean whichever came last, so
   a backup from before the game that's put back during play is left alone, like any other save.
+- **Does it count as a kill, when a stalled disk outlasts a signal?** After SIGTERM or a closed
+  terminal the game has 25 s to end, and is then stopped as if killed. Standard error says "the
+  grace period after a signal ran out", and not "Not saved". With no limit, rule 12 would hold there
+  too, but SIGTERM could never end a game whose terminal has stopped taking output. So it stays.
 
 ## Rules that must always hold
 1. No particle appears or vanishes. For each charge, trapped, combined and lost add up to the
@@ -15,7 +19,8 @@
 6. I never lose my table by accident: every edit can be undone, and looking at a stored sequence,
    at a record or another level leaves it alone.
 7. When I come back, every table, undo, redo, record and star is as I left it, unless I was told
-   that it wasn't saved. Killing the game loses at most the last second, and never breaks the save.
+   that it wasn't saved. Killing the game loses at most the last second and what a slow disk hasn't
+   finished, and never breaks the save.
 8. Every star is backed by a record that I can look at and that earns it, and a record is only
    replaced by a better one.
 9. Every table, typed, pasted into, brought back or loaded, keeps to its level's wiring and to -4 to
@@ -58,8 +63,10 @@ The game's `?` page (src/screen/rules.stet) gives the model. Besides that:
 - The game starts on the list, with the level that was chosen. Cursors and the flip aren't saved.
 - A save is damaged if its bytes have changed, if any table in it or in its history couldn't have
   been typed on its level, or if typing in its two records wouldn't make them the records.
-- A failed save is tried again after each key, and on quitting. One that takes 10 s has failed.
-  A game that ends with a failed save says so on standard error, and keeps its usual exit code.
+- A failed save is tried again after each key, and on quitting. A game that ends with a failed save
+  says so on standard error, and keeps its usual exit code.
+- A save that's still waiting for a flush after 10 s has failed. A stalled disk can hold up the keys
+  for longer, and a late save that goes through may count as saved.
 - `q` saves first, and asks only if edits would still be lost. Choosing a level isn't an edit.
   Ctrl-C never asks. Ctrl-Z saves before it suspends the game.
 - At `q`, at every other ending and at Ctrl-Z, a save that has gone is written again, even with no

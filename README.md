@@ -65,6 +65,10 @@ chosen level. They go in the file `antiparticles.save`, in the first of these fo
 if another game is using the folder, or if the folder can't be made. To start afresh, move the file
 away. If a save fails while you play, the last line says "Not saved" and why, until one works.
 
+Killing the game can lose the last second, and whatever a slow disk hasn't finished. A stalled disk
+can hold up the keys, and a late save that goes through may count as saved, with no warning. After
+SIGTERM or a closed terminal the game waits 25 seconds for the disk, and then ends as if killed.
+
 ## What's proved
 The proofs cover any level, any table and any key, and stop short of what's drawn.
 
@@ -147,8 +151,8 @@ which can be beaten.
 - The `?` page, word for word, with its numbers measured on the trap (screen/rules.tests).
 - That a save that's cut short or changed is refused (progress.tests), and that two games don't
   share a folder (save_folder.tests).
-- Whole games on a simulated machine: the options, saving within a second and at every ending, the
-  warning, and kills, power cuts and disk faults during a save (visits.tests).
+- Whole games on a simulated machine: the options, saving at every ending, and within a second on a
+  quick disk, the warning, and kills, power cuts and disk faults during a save (visits.tests).
 - The built game with a closed terminal, a kill, and 1,000 steps with 20,000 edits (test/run.stet).
   How quick the keys are at that size was measured by hand.
 - By examples: the pars, the menu, playing, what `y` and `p` say, restoring the terminal, and the

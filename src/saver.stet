@@ -1,4 +1,5 @@
-// Saves in the background, so that no key waits for the disk.
+// Saves in the background, so that keys don't wait for a flush. Other calls on a stalled disk do
+// hold them up.
 import tasks
 import ./app { App }
 import ./progress { Progress, Work }
@@ -7,7 +8,8 @@ import ./save_folder { SaveFolder }
 // While keys keep coming, saves are this far apart.
 const pause = 200ms
 
-// A disk that takes longer over one save has failed, so that the player is told and can quit.
+// A save stops waiting for a flush after this long, so that the player is told and can quit. A
+// write or a rename can't be cut short, so a save may take longer, and still succeed.
 pub const time_to_save = 10s
 
 const changed = tasks.Notify.new()

@@ -276,7 +276,7 @@ test "q asks if the save that it starts fails, but only if an edit would be lost
   })
 }
 
-test "keys don't wait for a disk that hangs, and the player is told" with scenarios {
+test "keys don't wait for a flush that hangs, and the player is told" with scenarios {
   on_machine(() => {
     game = start(0)
     scenarios.set_disk_fault(:slow(1m))

@@ -60,6 +60,12 @@ test "each page lists its keys" {
   expect screen_after(escape).lines().last() == "↑↓ choose  Enter play  ? rules  q quit"
 }
 
+test "a stored solution's page lists only the keys that work there" {
+  own = screen_after("")
+  expect screen_after(each("s", "ss")).lines().last_items(2) == ["←↑↓→ move", own.lines()[23]]
+  expect screen_after("s{escape}") == own
+}
+
 test "the cursor is shown on the cell that a key changes, and on the level that it opens" {
   var player = Player.new()
   _ = player.press("\r\rkll+++")

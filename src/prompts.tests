@@ -61,3 +61,29 @@ test "any key closes what says that it will, and does nothing else" (drawn: Key,
   is_yes = prompt.contains("Quit?") and key == :char('y') and mods is :plain
   expect player.session.has_quit() == (is_yes or (key == :char('c') and mods is :ctrl))
 }
+
+// What to type for a key that the screen names. Arrows are listed together, and tried by one.
+table keys_named(name: Str) -> Str {
+  "←↑↓→" or "↑↓" => "\x1b[A"
+  "Enter"        => "\r"
+  "Space"        => " "
+  "Esc"          => "\x1b"
+  else           => name
+}
+
+// After this the table has a record, a copy, and something to undo and to redo.
+const busy_table = "-h-\rl-y\r\ru"
+
+test "every key that a page lists does something there" {
+  // Any two of these keys reach the list, the table, and each stored solution and record.
+  ways = ["", "s", "b", "\x1b"]
+  var player = Player.new()
+  _ = player.press(busy_table + each(ways) + each(ways))
+  lines = player.frame().runs()
+  listed = lines.last_items(2).flat_map(line => line.filter(run => run.style.bold))
+  expect not listed.is_empty()
+
+  name = each(listed.flat_map(run => run.text.words().map(word => "{word}")))
+  _ = player.press(keys_named(name))
+  expect player.frame().runs() != lines
+}

@@ -56,8 +56,12 @@ pub fn show(app: App) {
 }
 
 fn show_table_keys(app: App) {
-  if app.shows_record() {
-    return look.show_keys([("←↑↓→", "move"), ("Enter", "make this your table"), ("y", "copy")])
+  if app.exhibit is some(shown) {
+    return match shown.kind {
+      :stored(_) => look.show_keys([("←↑↓→", "move")])
+      :record(_) =>
+        look.show_keys([("←↑↓→", "move"), ("Enter", "make this your table"), ("y", "copy")])
+    }
   }
 
   // These only fit in 80 columns with a narrow gap, and another line would cost the table a row.

@@ -40,6 +40,17 @@ test "combining the particles that were to be gathered is pointed out" {
   expect screen.contains("Too many combine in step 4.")
 }
 
+test "Ctrl-H removes a step, since some terminals send Backspace that way" {
+  var player = Player.new()
+  expect player.press("{first_solution}\x08").contains("Not solved yet.")
+  expect player.app.sheet().steps.size == 1
+  expect player.press("u").contains("Solved in 2 steps, with heating 8.")
+
+  screen = player.press(each("b", "s", escape))
+  before = player.app
+  expect player.press("\x08") == screen and player.app == before
+}
+
 test "a key that's refused says why, until the next key" {
   expect screen_after("+++++").contains("from -4 to +4")
   expect screen_after("{up}+").contains("The start can't be changed.")

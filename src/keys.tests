@@ -118,7 +118,7 @@ fn Table.change(edit self, level: Level, key: Str, copied: Voltages?) {
       steps.insert(@row, step)
       @become(steps, @row + 1)
     }
-    "x" | "\x7f" | "\x1b[3~" if @row > 0 => {
+    "x" | "\x7f" | "\x08" | "\x1b[3~" if @row > 0 => {
       _ = steps.remove(@row - 1)
       @become(steps, @row)
     }
@@ -244,7 +244,7 @@ fn press_both(edit player: Player, edit game: Game, key: Str) {
 const keyboard: List<Text> = [
   "+", "=", "-", "_", "0", "\r", "\r", "\r", "x", "\x7f", "\x1b[3~", "c", "u", "u", "u", "r", "r",
   "h", "j", "k", "l", "\x1b[A", "\x1b[B", "\x1b[C", "\x1b[D", "f", "s", "n", "\x1b", "?", "z",
-  "b", "b", "y", "y", "p", "p",
+  "b", "b", "y", "y", "p", "p", "\x08",
 ]
 
 test "every key does what it does in the plain game" (seed: u64) {

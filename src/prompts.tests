@@ -62,6 +62,21 @@ test "any key closes what says that it will, and does nothing else" (drawn: Key,
   expect player.session.has_quit() == (is_yes or (key == :char('c') and mods is :ctrl))
 }
 
+test "Backspace does the same however it's sent, whatever is on the screen" (seed: u64) {
+  var one = Player.new(), other = Player.new(), rng = random.new(seed)
+  for _ in 0..40 {
+    size = sizes[rng.below(sizes.size)]
+    key = keyboard[rng.below(keyboard.size)]
+    one.session.resize(size)
+    other.session.resize(size)
+    _ = (one.press(key), other.press(key))
+    if one.session.has_quit() { return }
+    if rng.below(2) == 0 {
+      expect one.press("\x7f") == other.press("\x08") and one.app == other.app
+    }
+  }
+}
+
 // What to type for a key that the screen names. Arrows are listed together, and tried by one.
 table keys_named(name: Str) -> Str {
   "←↑↓→" or "↑↓" => "\x1b[A"

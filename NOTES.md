@@ -79,4 +79,5 @@ The game's `?` page (src/screen/rules.stet) gives the model. Besides that:
 - Once the save has been found gone or changed, or couldn't be looked at, `q` asks if the game holds
   any edit or record, made now or loaded. That lasts until a save succeeds.
 - While the terminal is too small for the game, the only keys that work are those for quitting.
-- `=` and `_` work as `+` and `-`, and Delete and Backspace as `x`.
+- `=` and `_` work as `+` and `-`, and Delete and Backspace as `x`. Ctrl-H is Backspace, on every
+  page.

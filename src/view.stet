@@ -1,6 +1,6 @@
 // Chooses what the screen shows, and where each key goes.
 import extra/term_ui as ui
-import extra/tui { Key, Mods }
+import extra/tui { Event, Key, Mods }
 import ./app { App }
 import ./attempt
 import ./levels
@@ -22,7 +22,7 @@ pub fn show(edit app: App) {
   ui.with_size((columns, rows) => {
     has_room = columns >= screen_columns and rows >= screen_rows
     ui.intercept_keys(event => {
-      :key(key, mods) = event else return false
+      (key, mods) = key_in(event) else return false
       press(edit app, key, mods, has_room)
 
       // Nothing runs while Ctrl-Z has the game suspended.
@@ -49,6 +49,14 @@ pub fn show(edit app: App) {
       ui.text("Your tables and stars aren't saved.")
       look.show_keys([("y", "quit"), ("Any other key", "keep playing")])
     })
+  }
+}
+
+fn key_in(event: Event) -> (Key, Mods)? {
+  match event {
+    :key(:char('h'), :ctrl) => (:backspace, :plain)  // Some terminals send Backspace this way.
+    :key(key, mods) => (key, mods)
+    else => none
   }
 }
 

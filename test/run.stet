@@ -3,6 +3,7 @@
 // Keep this to what needs a real process or a real size. Test whole screens with a ui.Session, and
 // whole games in src/visits.tests.
 import exec
+import io
 import net
 import settings
 import tasks
@@ -111,11 +112,36 @@ fn undo_the_long_history() {
   game.quit()
 }
 
+const folder: Path = "state/antiparticles"
+const save_file: Path = "state/antiparticles/antiparticles.save"
+
+// It makes no edit, and the games after it need the whole history.
+fn lose_the_folder_and_close_the_terminal() {
+  var game = Game.start(2)
+  io.remove_tree(folder)
+  Net.close(game.terminal)
+  game.wait_until_killed()
+}
+
+fn have_the_long_save_changed() {
+  var game = Game.start(2)
+  var changed = io.read(save_file)
+  changed[changed.size / 2] ^= 1
+  io.save(save_file, changed)
+  game.press("q", "Quit?")
+  game.press("n", "something else changed the save. Move it away to save this game.")
+  if io.read(save_file) != changed { panic("it overwrote a save that wasn't its own") }
+  io.remove(save_file)
+  game.quit()
+}
+
 fn main() {
   solve_and_quit()
   clear_and_close_the_terminal()
   undo_and_be_killed()
   make_a_long_history()
+  lose_the_folder_and_close_the_terminal()
+  have_the_long_save_changed()
   paste_into_the_long_table()
   undo_the_long_history()
 }

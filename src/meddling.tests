@@ -265,6 +265,36 @@ test "once the save has been missed, q asks about all work until a save succeeds
   })
 }
 
+test "a game whose folder another has taken asks, and leaves that one's save alone" with scenarios {
+  on_machine(() => {
+    first = solve()
+    remove(:folder)
+    second = start(0)
+    second.type_text("\r\r\r")
+    press(first, "q", "Quit?")
+
+    // The first game's last save is waiting for the folder as the second one leaves it.
+    first.type_text("y")
+    end(second, "\rq", 0)
+    expect first.wait_for_exit(2s) == 0 and first.stderr().contains("Not saved")
+    expect second.stderr() == "" and saved_steps() == 4
+  })
+}
+
+test "whatever fails as a lost save is written again, it's kept or that's said" with scenarios {
+  on_machine(() => {
+    game = solve()
+    remove(:folder)
+    simulate(() => {
+      game.type_text(ctrl_c)
+      _ = game.wait_for_exit(1h)
+    })
+
+    is_kept = game.exit_code() == 130 and not game.stderr().contains("Not saved")
+    if is_kept or read_file_bytes(save_file) is not none { expect saved_steps() == 2 }
+  })
+}
+
 table Move | keys: Str {
   solve    | "c-h-\rl-"
   add_step | "\r"

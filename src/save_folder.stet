@@ -98,8 +98,11 @@ pub fn SaveFolder.save(edit self, take contents: List<u8>) fails Trouble {
   }
 
   // **No save is overwritten unless it has just been read, and is this game's own.**
-  claim before io.Folder.save(_, _, _, _, _) {
-    last read_save(_, _) returned found and (found is none or (old self).owns(found))
+  claim never uses files except [files.read, claim_folder, io.Folder.save]
+  claim before io.Folder.save(target, _, _, _, _) {
+    last read_save(source, _) returned found
+      and identical(source, target)
+      and (found is none or (old self).owns(found))
   }
 
   // **Only what the game writes becomes its own.**

@@ -111,6 +111,8 @@ pub fn save_now(take progress: Progress) {
 
 // Writes what's offered, until the outbox is closed and empty. A signal doesn't cut that short.
 pub fn run() {
+  claim never uses files except [files.read, SaveFolder.save]
+
   // **Nothing counts as saved until its bytes have been written.**
   claim before Saves.finish(offered, failure) {
     failure is not none

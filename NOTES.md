@@ -65,8 +65,8 @@ The game's `?` page (src/screen/rules.stet) gives the model. Besides that:
   been typed on its level, or if typing in its two records wouldn't make them the records.
 - A failed save is tried again after each key, and on quitting. A game that ends with a failed save
   says so on standard error, and keeps its usual exit code.
-- A save that's still waiting for a flush after 10 s has failed. A stalled disk can hold up the keys
-  for longer, and a late save that goes through may count as saved.
+- A save is given up after 10 s, and has then failed, unless it's in a call that can't be cut short.
+  So a stalled disk can hold up the keys, and a late save that goes through may count as saved.
 - `q` saves first, and asks only if edits would still be lost. Choosing a level isn't an edit.
   Ctrl-C never asks. Ctrl-Z saves before it suspends the game.
 - At `q`, at every other ending and at Ctrl-Z, a save that has gone is written again, even with no

@@ -62,8 +62,16 @@ chosen level. They go in the file `antiparticles.save`, in the first of these fo
 3. `~/.local/state/antiparticles`.
 
 `--no-save` reads and writes nothing. The game won't start if the save is damaged or can't be read,
-if another game is using the folder, or if the folder can't be made. To start afresh, move the file
-away. If a save fails while you play, the last line says "Not saved" and why, until one works.
+if another game is using the folder, or if the folder can't be made. To start afresh, quit, and then
+move the file away. If a save fails while you play, the last line says "Not saved" and why, until
+one works. A game that ends with a failed save says so on standard error.
+
+The game looks at the file whenever it saves, and when you quit, it's stopped by a signal, its
+terminal closes or you press Ctrl-Z. If the file has gone, it's written again. If its bytes aren't
+those that the game loaded or last wrote, it's left alone, and the save fails. Move it away, and the
+next key saves this game. Until then, `q` asks if the game holds any edit or record. There are two
+limits: the game doesn't watch the folder between those moments, and it can lose a race with
+something that changes the file while it's saving.
 
 Killing the game can lose the last second, and whatever a slow disk hasn't finished. A stalled disk
 can hold up the keys, and a late save that goes through may count as saved, with no warning. After
@@ -125,10 +133,11 @@ The proofs cover any level, any table and any key, and stop short of what's draw
 - A change counts as saved only once a write of its bytes has succeeded.
 - `q` quits without asking only if every table, history and record counts as saved. Otherwise it
   takes a `y` at the question. Ctrl-C isn't covered, and never asks.
-- Work still counts as saved if its file is then removed or changed during play, so quitting can
-  lose it without a warning (see REVIEWS.md).
+- The save is only written if the latest read of that folder found no save, or the game's own bytes.
+  Saving makes no bytes the game's own except those that it tried to write, and once it has
+  succeeded, they're the only ones.
 - Loading the save at the start, when saves happen, and all that the folder and the disk do, are
-  only tested.
+  only tested. So is finding that a save has gone or changed, after which no work counts as saved.
 
 **Crashes**
 - Working out a table always ends.
@@ -145,7 +154,8 @@ which can be beaten.
 - Which key makes which edit and where the cursor goes, apart from what's said above of `u`, `r` and
   `p`, and the order in which `s` and `b` show tables. Random keys are compared with a plain version
   of the game (keys.tests).
-- Finding that the terminal is too small, and that keys do what the screen offers (prompts.tests).
+- Finding that the terminal is too small, that keys do what the screen offers, that every listed key
+  does something, and that Ctrl-H is taken for Backspace (prompts.tests).
 - The goal, the ledger, the table, the verdict and the profile's clouds, heat and dotted lines. They
   are read from the screen and compared with the plain model (readouts.tests).
 - The `?` page, word for word, with its numbers measured on the trap (screen/rules.tests).
@@ -153,8 +163,10 @@ which can be beaten.
   share a folder (save_folder.tests).
 - Whole games on a simulated machine: the options, saving at every ending, and within a second on a
   quick disk, the warning, and kills, power cuts and disk faults during a save (visits.tests).
-- The built game with a closed terminal, a kill, and 1,000 steps with 20,000 edits (test/run.stet).
-  How quick the keys are at that size was measured by hand.
+- That the game ends with your work in the folder or says that it wasn't saved, and leaves other
+  saves alone. Random games have their save removed, changed and put back (meddling.tests).
+- The built game with a closed terminal, a kill, a save that's removed or changed, and 1,000 steps
+  with 20,000 edits (test/run.stet). How quick the keys are at that size was measured by hand.
 - By examples: the pars, the menu, playing, what `y` and `p` say, restoring the terminal, and the
   colors of the charges and the verdicts.
 

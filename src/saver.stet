@@ -8,8 +8,8 @@ import ./save_folder { SaveFolder }
 // While keys keep coming, saves are this far apart.
 const pause = 200ms
 
-// A save stops waiting for a flush after this long, so that the player is told and can quit. A
-// write or a rename can't be cut short, so a save may take longer, and still succeed.
+// A save is given up after this long, so that the player is told and can quit. A write, the rename
+// and the flush after it can't be cut short, so a save may take longer, and still succeed.
 pub const time_to_save = 10s
 
 const changed = tasks.Notify.new()

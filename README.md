@@ -25,7 +25,8 @@ shelter for one is a slope for the other.
 ```
 
 Each of the 15 levels has three stars: one for solving it, one for few steps and one for little
-heating. Big jumps in voltage save steps, but they shake the clouds.
+heating. Big jumps in voltage save steps, but they shake the clouds. A goal's amount is exact, and
+losing any particle spoils the run.
 
 ## Playing
 It needs a terminal of at least 80 by 24.
@@ -46,7 +47,8 @@ It needs a terminal of at least 80 by 24.
 | `s` | Show the stored quick solution, then the gentle one |
 | `b` | Show your record for fewest steps, then for least heating. Enter makes it your table |
 | `n`, Esc | Go to the next level, or to the list |
-| `?` `q` | Show the whole model, or quit |
+| `?` | Show the whole model |
+| `q`, Ctrl-C | Save and quit. `q` asks first if work would be lost, and Ctrl-C never asks |
 
 The copy lasts until you copy another row or quit. `p` refuses a step that would move a stuck ring,
 or give different voltages to rings that share a supply.
@@ -73,9 +75,10 @@ next key saves this game. Until then, `q` asks if the game holds any edit or rec
 limits: the game doesn't watch the folder between those moments, and it can lose a race with
 something that changes the file while it's saving.
 
-Killing the game can lose the last second, and whatever a slow disk hasn't finished. A stalled disk
-can hold up the keys, and a late save that goes through may count as saved, with no warning. After
-SIGTERM or a closed terminal the game waits 25 seconds for the disk, and then ends as if killed.
+Killing the game can lose the last second, and whatever a slow disk hasn't finished. If the save was
+removed or changed since the game last looked, a kill loses all of the work. A stalled disk can hold
+up the keys, and a late save that goes through may count as saved, with no warning. After SIGTERM or
+a closed terminal the game waits 25 seconds for the disk, and then ends as if killed.
 
 ## What's proved
 The proofs cover any level, any table and any key, and stop short of what's drawn.

@@ -174,6 +174,24 @@ test "q asks if the save has been changed, and saves once that's moved away" wit
   })
 }
 
+test "a changed save is noticed at the next edit, and its warning outlasts undo" with scenarios {
+  on_machine(() => {
+    game = solve()
+    theirs = change_save(:cut_short)
+    game.type_text("k")
+    expect scenarios.consistently(1s, () => not screen(game).contains("Not saved"))
+    press(game, "+", warning)
+    press(game, "?", "Any key")
+    expect not screen(game).contains("Not saved")
+    press(game, "z", warning)
+    press(game, "u", "Solved in 2 steps")
+    expect scenarios.consistently(1s, () => screen(game).contains(warning))
+    press(game, "q", "Quit?")
+    end(game, "y", 0)
+    expect saved_bytes() == theirs
+  })
+}
+
 test "every ending leaves a changed save alone, and says so" with scenarios {
   ending = each(Ending.all)
   on_machine(() => {

@@ -114,6 +114,31 @@ test "a long table scrolls to the cursor" {
   expect player.press("").contains("▼") and not player.press("").contains("▲")
 }
 
+test "a large terminal has the page in its middle, and more of a long table" {
+  var player = Player.new((120, 40))
+  screen = player.press("\r".repeat(30))
+  lines = screen.lines().filter(line => not line.is_blank())
+  expect lines.all(line => line.starts_with(" ".repeat(20)) and line.char_count() <= 100)
+  expect lines[0].starts_with(" ".repeat(20) + "1. First carry") and lines[0].char_count() == 100
+
+  rows = screen.lines()[13..35]
+  expect rows.map(row => row.words().first()?.to_int()) == List.filled_by(22, i => some(10 + i))
+  expect rows[0].contains("▲") and screen.count("▲") == 1 and not screen.contains("▼")
+}
+
+test "a table can be left with only its start, which can't be removed" {
+  var player = Player.new()
+  expect player.press("x").contains("Not solved yet.") and player.app.sheet().steps == []
+  expect player.press("x")
+    .contains("The start can't be changed. Press Enter to add a step below it.")
+  _ = player.press("\r")
+  expect player.app.sheet().steps == [player.app.level().start]
+  _ = player.press("u")
+  expect player.app.sheet().steps == []
+  _ = player.press("u")
+  expect player.app.sheet().steps == [player.app.level().start]
+}
+
 test "a screen of any size can be drawn" (columns: u8, rows: u8) {
   var player = Player.new((Int(columns), Int(rows)))
   expect player.press(first_solution).contains("Solved") == (columns >= 80 and rows >= 24)
@@ -469,6 +494,16 @@ test "a key stops the playing where it is" {
   _ = player.watch(10)
   stopped = player.press(each(" ", "h", "?"))
   expect player.watch(40) == stopped and player.app.sheet().row == 1
+}
+
+test "the playing waits while the rules are open, and then goes on by itself" {
+  var player = Player.new()
+  before = player.press(first_solution)
+  _ = player.press(" ?")
+  _ = player.watch(67)  // This is four seconds.
+  _ = player.press("z")
+  expect player.app.sheet().row == 0
+  expect player.watch(40) == before
 }
 
 type Keys = List<u8> where it.size <= 60

@@ -15,6 +15,9 @@ import ./sheet { Splice }
 
 const warning = "Not saved: antiparticles.save can't be written: the disk is full"
 
+// An earlier build wrote this, after the keys of the test that uses it.
+const earlier_save: [u8] = embed "golden/two_stars.save"
+
 fn files() -> List<Text> { main_host().edit_disk(disk => disk.files.keys()) }
 
 fn expect_refusal(arguments: Str, words: [Str]) {
@@ -41,6 +44,17 @@ test "tables, history, records and the chosen level come back" with scenarios {
     press(third, "r", "Not solved yet.")
     press(third, "b", "Solved in 2 steps, with heating 8.")
     end(third, ctrl_c, 130)
+  })
+}
+
+test "a save has the same bytes as an earlier build's, and opens as it was left" with scenarios {
+  on_machine(() => {
+    end(start(0), "\r{gentle}cnq", 0)
+    expect earlier_save.size == 472 and read_file_bytes(save_file) == earlier_save
+
+    second = start(2)
+    press(second, "k\ru", "Solved in 2 steps, with heating 8.")  // Level 2 was chosen.
+    end(second, "q", 0)
   })
 }
 

@@ -17,18 +17,23 @@ pub type SaveFolder {
   path: Path,
   folder: io.Folder,
   lock: io.Lock,
-  // This game's own bytes: the save, as it last read or wrote it.
-  contents: List<u8>?,
-  // A later save that failed. If that turns out to be in place, it's what the game last wrote.
-  unsure: List<u8>? = none,
+  // The save, as this game last loaded or wrote it.
+  own_bytes: List<u8>?,
+  // A later save that failed. It may have been put in place all the same, so it's the game's too.
+  failed_write: List<u8>? = none,
+  // True once the save is found gone or changed, or can't be looked at, until a save succeeds.
+  pub readonly is_missed: Bool = false,
 }
 
+// What the game finds in the save's place.
+type Finding =
+  | as_left           // its own bytes, or nothing if it has never had a save
+  | failed_write      // the save that failed
+  | gone              // nothing, where it had left a save
+  | blocked(Trouble)  // a save that isn't its own, or a place that it can't look at
+
 // Why the folder can't be used, in words for the player.
-pub data Trouble {
-  reason: Text,
-  // True if the game's own save was found in place, and it's only the writing that failed.
-  has_own_save: Bool = false,
-}
+pub data Trouble { reason: Text }
 
 pub fn default_path() -> Path fails settings.Invalid {
   settings.path("XDG_STATE_HOME/antiparticles")
@@ -39,8 +44,8 @@ pub fn default_path() -> Path fails settings.Invalid {
 // Makes the folder if it's missing, and keeps other games out until the result is dropped.
 pub fn SaveFolder.open(path: Path) -> SaveFolder fails Trouble {
   (folder, lock) = claim_folder(path)
-  contents = read_save(folder) catch e { fail unreadable(e) }
-  SaveFolder { path, folder, lock, contents }
+  own_bytes = read_save(folder) catch e { fail unreadable(e) }
+  SaveFolder { path, folder, lock, own_bytes }
 }
 
 fn claim_folder(path: Path) -> (io.Folder, io.Lock) fails Trouble {
@@ -72,21 +77,21 @@ fn unreadable(error: io.Error) -> Trouble {
   Trouble { reason: "{file_name} can't be read: {error.reason}" }
 }
 
+fn unwritable(error: io.Error) -> Trouble {
+  Trouble { reason: "{file_name} can't be written: {error.reason}" }
+}
+
 pub fn SaveFolder.load(self) -> App fails Trouble {
-  contents = @contents else return App.new()
+  contents = @own_bytes else return App.new()
   if progress.decode(contents) is some(saved) and App.restore(saved) is some(app) { return app }
   fail Trouble { reason: "{file_name} is damaged" }
 }
 
-// False if the save has gone or changed, or that can't be told. It looks where the next game would,
-// and neither makes nor claims a folder.
-pub fn SaveFolder.is_as_left(self) -> Bool {
-  folder = io.Folder.open_to_read(@path) catch e {
-    return @contents is none and e.reason is :missing | :not_folder
-  }
+// Notes if the save is missed, without saving.
+pub fn SaveFolder.check(edit self) {
+  claim @own_bytes == old @own_bytes and @failed_write == old @failed_write
 
-  found = @read_own(folder) catch _ { return false }
-  found == @contents
+  if @look_at_path() is not :as_left { @is_missed = true }
 }
 
 // Whatever happens, the file is then the old save or the new one, and never a part of either.
@@ -106,60 +111,86 @@ pub fn SaveFolder.save(edit self, take contents: List<u8>) fails Trouble {
   }
 
   // **Only what the game writes becomes its own.**
-  claim if succeeds { @contents == old contents and @unsure is none }
+  claim if succeeds { @own_bytes == old contents and @failed_write is none }
   claim every bytes: List<u8> {
     if @owns(bytes) { (old self).owns(bytes) or bytes == old contents }
   }
 
-  is_in_place = @is_in_place() catch e { fail unwritable(e, false) }
-  if not is_in_place { @reopen() }
-  has_own_save = @find_own_save()
+  finding = {
+    @reopen_if_moved()
+    @look_in(@folder)
+  } catch e {
+    Finding.blocked(e)
+  }
+
+  match finding {
+    :as_left => {}
+    :failed_write => @adopt_failed_write()
+    :gone => @is_missed = true
+    :blocked(trouble) => {
+      @is_missed = true
+      fail trouble
+    }
+  }
+
   @folder.save(file_name, contents) catch e {
     // See now whether it's in place, since the file may have been moved by the next save.
-    @unsure = contents
-    _ = @find_own_save() catch _ {}
-    fail unwritable(e, has_own_save)
+    @failed_write = contents
+    if @look_in(@folder) is :failed_write { @adopt_failed_write() }
+    fail unwritable(e)
   }
 
-  (@contents, @unsure) = (contents, none)
+  (@own_bytes, @failed_write, @is_missed) = (contents, none, false)
 }
 
-spec fn SaveFolder.owns(self, bytes: List<u8>?) -> Bool { bytes == @contents or bytes == @unsure }
-
-fn unwritable(error: io.Error, has_own_save: Bool) -> Trouble {
-  Trouble { reason: "{file_name} can't be written: {error.reason}", has_own_save }
+spec fn SaveFolder.owns(self, bytes: List<u8>?) -> Bool {
+  bytes == @own_bytes or bytes == @failed_write
 }
 
-// Returns none if there's no save, and fails if there's one that isn't this game's own.
-fn SaveFolder.read_own(self, folder: io.Folder) -> List<u8>? fails Trouble {
+// Once a failed save is seen in place, it's what the game last wrote, and the one before it is no
+// longer the game's own.
+fn SaveFolder.adopt_failed_write(edit self) { @own_bytes = @failed_write.take() }
+
+// Decides whose save this is. None stands for no file.
+fn SaveFolder.identify(self, found: List<u8>?) -> Finding {
+  if found == @own_bytes { return :as_left }
+  if found is none { return :gone }
+  if found == @failed_write { return :failed_write }
+  :blocked(Trouble { reason: not_own })
+}
+
+fn SaveFolder.look_in(self, folder: io.Folder) -> Finding {
   // A longer file can't be its own, and may not fit in memory.
-  found = read_save(folder, max(@contents?.size else 0, @unsure?.size else 0)) catch e {
-    if e.reason is :too_large | :is_folder | :link | :not_file { fail Trouble { reason: not_own } }
-    fail unreadable(e)
+  found = read_save(folder, max(@own_bytes?.size else 0, @failed_write?.size else 0)) catch e {
+    is_foreign = e.reason is :too_large | :is_folder | :link | :not_file
+    return :blocked(if is_foreign { Trouble { reason: not_own } } else { unreadable(e) })
   }
 
-  if found is not none and found != @contents and found != @unsure {
-    fail Trouble { reason: not_own }
+  @identify(found)
+}
+
+// Looks where the next game would, and neither makes nor claims a folder.
+fn SaveFolder.look_at_path(self) -> Finding {
+  folder = io.Folder.open_to_read(@path) catch e {
+    if e.reason is :missing | :not_folder { return @identify(none) }
+    return :blocked(unreadable(e))
   }
 
-  found
+  @look_in(folder)
 }
 
-// Returns whether there's a save, and notes if it's the one that failed.
-fn SaveFolder.find_own_save(edit self) -> Bool fails Trouble {
-  found = @read_own(@folder) else return false
-  if @unsure == found { @contents = @unsure.take() }
-  true
-}
-
-// False if the folder has been moved, removed or replaced, so that the next game wouldn't find it.
-fn SaveFolder.is_in_place(self) -> Bool {
-  io.stat(@path) is some(named) and @folder.stat() is some(held) and named.is_same_file(held)
-}
-
-// A folder that has another save is left for other games to use.
-fn SaveFolder.reopen(edit self) {
+// If the folder has been moved, removed or replaced, this claims the one that the next game would
+// find. One that has another save is left for other games to use.
+fn SaveFolder.reopen_if_moved(edit self) fails Trouble {
+  has_moved = @has_moved() catch e { fail unwritable(e) }
+  if not has_moved { return }
   (folder, lock) = claim_folder(@path)
-  _ = @read_own(folder)
+  if @look_in(folder) is :blocked(trouble) { fail trouble }
   (@folder, @lock) = (folder, lock)
+}
+
+fn SaveFolder.has_moved(self) -> Bool {
+  named = io.stat(@path) else return true
+  held = @folder.stat() else return true
+  not named.is_same_file(held)
 }

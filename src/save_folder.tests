@@ -16,9 +16,9 @@ test "a missing folder is made, and the next game finds what was saved in it" {
 
 test "a folder has one game at a time" {
   first = SaveFolder.open("saves")
-  expect SaveFolder.open("saves") fails Trouble { reason: "another game is using it", .. }
+  expect SaveFolder.open("saves") fails Trouble { reason: "another game is using it" }
   _ = take first
-  expect SaveFolder.open("saves").contents is none
+  expect SaveFolder.open("saves").own_bytes is none
 }
 
 test "a save that can't be read isn't taken for a missing one" {
@@ -32,7 +32,7 @@ test "a folder that has gone is made and locked again" {
   if each(true, false) { io.remove_tree("saves") } else { io.rename("saves", "moved") }
   game.save([2])
   expect io.read("saves/{file_name}") == [2]
-  expect SaveFolder.open("saves") fails Trouble { reason: "another game is using it", .. }
+  expect SaveFolder.open("saves") fails Trouble { reason: "another game is using it" }
 }
 
 test "saving fails while a file is in the folder's place, and works once the folder is back" {
@@ -52,9 +52,9 @@ test "a game whose folder was replaced doesn't overwrite the game that has the n
   io.remove_tree("saves")
   var second = SaveFolder.open("saves")
   second.save([2])
-  expect first.save([3]) fails Trouble { reason: "another game is using it", .. }
+  expect first.save([3]) fails Trouble { reason: "another game is using it" }
   _ = take second
-  expect first.save([3]) fails Trouble { reason: not_own, .. }
+  expect first.save([3]) fails Trouble { reason: not_own }
   expect io.read("saves/{file_name}") == [2]
 }
 
@@ -68,8 +68,9 @@ test "a link or a folder in the save's place isn't the game's own" {
     io.make_folders("saves/{file_name}")
   }
 
-  expect not game.is_as_left()
-  expect game.save([2]) fails Trouble { reason: not_own, has_own_save: false }
+  expect game.look_at_path() is :blocked(_)
+  expect game.save([2]) fails Trouble { reason: not_own }
+  expect game.is_missed
   expect io.read("saves/moved") == [1]
 }
 
@@ -77,23 +78,44 @@ test "a save that can't be read isn't overwritten" {
   var game = SaveFolder.open("saves")
   game.save([1])
   Fs.denied = ["saves/{file_name}"]
-  expect not game.is_as_left()
-  expect game.save([2]) fails Trouble { has_own_save: false, .. }
+  expect game.look_at_path() is :blocked(_)
+  expect game.save([2]) fails Trouble { .. }
+  expect game.is_missed
   Fs.denied = []
-  expect game.is_as_left()
+  expect game.look_at_path() is :as_left
+}
+
+test "a check misses a save that has gone or changed, until a save succeeds" {
+  var game = SaveFolder.open("saves")
+  game.save([1])
+  game.check()
+  expect not game.is_missed
+
+  if each(true, false) { io.remove_tree("saves") } else { io.save("saves/{file_name}", [2]) }
+  game.check()
+  expect game.is_missed
+
+  io.make_folders("saves")
+  io.save("saves/{file_name}", [1])
+  game.check()
+  expect game.is_missed
+  game.save([3])
+  expect not game.is_missed
 }
 
 test "after failed saves, the game's own bytes are the last that were in place" {
   var game = SaveFolder.open("saves")
   game.save([1])
   Fs.syncs_before_failure = 1
-  expect game.save([2]) fails Trouble { has_own_save: true, .. }
+  expect game.save([2]) fails Trouble { .. }
+  expect not game.is_missed
   io.rename("saves/{file_name}", "away", durable: false)
-  expect game.save([3]) fails Trouble { has_own_save: false, .. }
+  expect game.save([3]) fails Trouble { .. }
+  expect game.is_missed
   Fs.syncs_before_failure = none
 
   io.save("saves/{file_name}", [1])
-  expect game.save([4]) fails Trouble { reason: not_own, .. }
+  expect game.save([4]) fails Trouble { reason: not_own }
   io.rename("away", "saves/{file_name}")
   game.save([4])
   expect io.read("saves/{file_name}") == [4]
@@ -105,7 +127,7 @@ test "a failed save is the game's own, even if it couldn't be read back at the t
   Fs.read.answer_next(:failed(:missing))  // This is the read before the write.
   Fs.read.answer_next(:failed(:denied))
   expect game.save([1]) fails Trouble { .. }
-  expect game.contents is none and io.read("saves/{file_name}") == [1]
+  expect game.own_bytes is none and io.read("saves/{file_name}") == [1]
 
   Fs.syncs_before_failure = none
   game.save([2])

@@ -131,18 +131,22 @@ pub fn run() {
 
 // Returns false if nothing had to be written.
 fn save_next(edit folder: SaveFolder) -> Bool {
-  if Saves.is_hurried() and not folder.is_as_left() { Saves.forget_saved() }
+  if Saves.is_hurried() { folder.check() }
+  forget_if_missed(folder)
   offered = Saves.next() else return false
-  Saves.finish(offered, write(edit folder, offered))
+  failure = write(edit folder, offered)
+  forget_if_missed(folder)
+  Saves.finish(offered, failure)
   true
+}
+
+// While the save is missed, no work counts as saved. Checking can miss it, and so can writing.
+fn forget_if_missed(folder: SaveFolder) {
+  if folder.is_missed { Saves.forget_saved() }
 }
 
 // Returns why it failed, if it did.
 fn write(edit folder: SaveFolder, offered: Progress) -> Text? {
-  folder.save(progress.encode(offered)) catch e {
-    if not e.has_own_save { Saves.forget_saved() }
-    return e.reason
-  }
-
+  folder.save(progress.encode(offered)) catch e { return e.reason }
   none
 }

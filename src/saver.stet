@@ -12,6 +12,12 @@ const pause = 200ms
 // and the flush after it can't be cut short, so a save may take longer, and still succeed.
 pub const time_to_save = 10s
 
+// Why a save is asked for. The player is leaving if the game may be about to end or be suspended.
+table Occasion | pauses_between_saves: Bool | checks_folder_first: Bool {
+  playing      | true                       | false
+  leaving      | false                      | true
+}
+
 const changed = tasks.Notify.new()
 pub const failure_changed = tasks.Notify.new()
 
@@ -26,7 +32,7 @@ pub shared port Saves = Outbox {
   failure,
   is_settled,
   has_job,
-  is_hurried,
+  occasion,
 }
 
 // This one saves nothing, as with --no-save.
@@ -41,8 +47,8 @@ pub type Outbox {
   // Only the latest offer is kept, since it includes the earlier ones.
   waiting: Progress? = none,
   is_writing: Bool = false,
-  // The game may be about to end, so there's no pause, and the folder is looked at first.
-  is_hurried: Bool = false,
+  // It's `leaving` if any offer that's waiting was, and once the outbox is closed.
+  occasion: Occasion = :playing,
   // A closed outbox ignores offers.
   is_open: Bool,
   // Why the last save failed, if it did.
@@ -56,15 +62,15 @@ pub fn Outbox.new(take saved: Progress, take folder: SaveFolder?) -> Outbox {
 
 fn Outbox.take_folder(edit self) -> SaveFolder? { @folder.take() }
 
-pub fn Outbox.offer(edit self, take progress: Progress, is_hurried: Bool) {
+fn Outbox.offer(edit self, take progress: Progress, occasion: Occasion) {
   if not @is_open { return }
   @waiting = progress
-  @is_hurried = @is_hurried or is_hurried
+  if occasion is :leaving { @occasion = :leaving }
   changed.wake_all()
 }
 
 pub fn Outbox.close(edit self) {
-  (@is_open, @is_hurried) = (false, true)
+  (@is_open, @occasion) = (false, :leaving)
   changed.wake_all()
 }
 
@@ -72,7 +78,7 @@ pub fn Outbox.close(edit self) {
 fn Outbox.next(edit self) -> Progress? {
   offered = @waiting.take()
   @is_writing = offered is some(progress) and (progress != @saved or @failure is not none)
-  @is_hurried = not @is_open
+  if @is_open { @occasion = :playing }
   changed.wake_all()
   if @is_writing { offered } else { none }
 }
@@ -99,13 +105,13 @@ pub fn Outbox.saved_work(self) -> List<Work> { @saved?.work else App.new().progr
 pub fn Outbox.failure(self) -> Text? { @failure }
 fn Outbox.is_settled(self) -> Bool { @waiting is none and not @is_writing }
 fn Outbox.has_job(self) -> Bool { @waiting is not none or not @is_open }
-fn Outbox.is_hurried(self) -> Bool { @is_hurried }
+fn Outbox.occasion(self) -> Occasion { @occasion }
 
-pub fn save_soon(take progress: Progress) { Saves.offer(progress, false) }
+pub fn save_soon(take progress: Progress) { Saves.offer(progress, :playing) }
 
 // Returns once the folder is known to hold it, or saving it has failed.
 pub fn save_now(take progress: Progress) {
-  Saves.offer(progress, true)
+  Saves.offer(progress, :leaving)
   _ = changed.wait_until(forever, () => Saves.is_settled())
 }
 
@@ -123,7 +129,7 @@ pub fn run() {
   tasks.uncanceled(forever, () => {
     while changed.wait_until(forever, () => Saves.has_job()) and not Saves.is_settled() {
       if tasks.limit_waits(time_to_save, () => save_next(edit folder)) {
-        _ = changed.wait_until(pause, () => Saves.is_hurried())
+        _ = changed.wait_until(pause, () => not Saves.occasion().pauses_between_saves)
       }
     }
   })
@@ -131,7 +137,7 @@ pub fn run() {
 
 // Returns false if nothing had to be written.
 fn save_next(edit folder: SaveFolder) -> Bool {
-  if Saves.is_hurried() { folder.check() }
+  if Saves.occasion().checks_folder_first { folder.check() }
   forget_if_missed(folder)
   offered = Saves.next() else return false
   failure = write(edit folder, offered)

@@ -12,6 +12,9 @@ pub type Edit = nudge(Volts) | ground | add_step | paste | remove_step | clear |
 pub type Page = menu | bench
 pub type Overlay = rules | quit_question
 
+// What the status line says about a key, in place of the verdict.
+pub type Message = copied(row: Size) | refused(Refusal) | no_record | nothing_copied
+
 // A stored sequence or a record that's on the screen in place of the player's table.
 pub data Exhibit { kind: ExhibitKind, sheet: Sheet }
 pub type ExhibitKind = stored(StoredKind) | record(RecordKind)
@@ -40,10 +43,8 @@ pub type App {
   pub overlay: Overlay? = none,
   // The charge whose view of the landscape is drawn.
   pub up: Charge = :positive,
-  // Why the last key did nothing.
-  pub refusal: Refusal? = none,
-  // The row that the last key copied.
-  pub copied_row: Size? = none,
+  // `view.press` decides how long this stays.
+  pub message: Message? = none,
 }
   claim @sheets.size == levels.all.size and @records.size == levels.all.size
   claim @level_index < levels.all.size
@@ -240,7 +241,7 @@ pub fn App.show_next_record(edit self) {
   }
 
   Records { fewest_steps, least_heating } = @records[@level_index] else {
-    @refusal = :no_record
+    @message = :no_record
     return
   }
 
@@ -272,7 +273,7 @@ pub fn App.bring_back_record(edit self) {
 pub fn App.copy_row(edit self) {
   if @exhibit?.kind is some(:stored(_)) { return }
   @copied = @sheet().voltages(@level())
-  @copied_row = @sheet().row
+  @message = :copied(@sheet().row)
 }
 
 pub fn App.go_back(edit self) {
@@ -321,24 +322,28 @@ pub fn App.change(edit self, change: Edit) {
   }
 
   if @exhibit is not none { return }
-  apply(edit @sheets[@level_index], levels.all[@level_index], change, @copied) catch reason {
-    @refusal = reason
-  }
-
+  @message = make_edit(edit @sheets[@level_index], levels.all[@level_index], change, @copied)
   if Record.of(@level(), @sheet().steps) is some(new) {
     record.keep_better(edit @records[@level_index], new)
   }
 }
 
-fn apply(edit sheet: Sheet, level: Level, change: Edit, copied: Voltages?) {
-  match change {
-    :nudge(volts) => sheet.set(level, sheet.voltages(level)[sheet.ring] + volts)
-    :ground => sheet.set(level, 0)
-    :add_step => sheet.add_step(level)
-    :paste => sheet.paste(level, copied else fail Refusal.nothing_copied)
-    :remove_step => sheet.remove_step()
-    :clear => sheet.clear(level)
-    :undo => sheet.undo()
-    :redo => sheet.redo()
+// Returns why the edit wasn't made, if it wasn't.
+fn make_edit(edit sheet: Sheet, level: Level, change: Edit, copied: Voltages?) -> Message? {
+  {
+    match change {
+      :nudge(volts) => sheet.set(level, sheet.voltages(level)[sheet.ring] + volts)
+      :ground => sheet.set(level, 0)
+      :add_step => sheet.add_step(level)
+      :paste => sheet.paste(level, copied else return :nothing_copied)
+      :remove_step => sheet.remove_step()
+      :clear => sheet.clear(level)
+      :undo => sheet.undo()
+      :redo => sheet.redo()
+    }
+  } catch reason {
+    return :refused(reason)
   }
+
+  none
 }

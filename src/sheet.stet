@@ -79,13 +79,8 @@ spec fn versions(steps: [Voltages], history: [Splice]) -> [[Voltages]] {
   versions(nearest, history[..history.size - 1]) + [nearest]
 }
 
-pub type Refusal =
-  | start_is_fixed
-  | ring_is_stuck
-  | out_of_range
-  | no_record
-  | nothing_copied
-  | breaks_wiring
+// Why an edit can't be made.
+pub type Refusal = start_is_fixed | ring_is_stuck | out_of_range | breaks_wiring
 
 pub fn Sheet.new(take steps: List<Voltages>) -> Sheet { Sheet { row: min(steps.size, 1), steps } }
 
@@ -248,14 +243,14 @@ pub fn Sheet.undo(edit self) {
   claim @is_undo_of(old self)
 
   splice = pop(edit @undos) else return
-  push(edit @redos, apply(edit @steps, edit @row, splice))
+  push(edit @redos, splice_in(edit @steps, edit @row, splice))
 }
 
 pub fn Sheet.redo(edit self) {
   claim @is_redo_of(old self)
 
   splice = pop(edit @redos) else return
-  push(edit @undos, apply(edit @steps, edit @row, splice))
+  push(edit @undos, splice_in(edit @steps, edit @row, splice))
 }
 
 fn Sheet.change(edit self, splice: Splice) {
@@ -263,7 +258,7 @@ fn Sheet.change(edit self, splice: Splice) {
   claim @is_edit_of(old self) and @steps == spliced(old @steps, splice)
 
   if @steps[splice.at..splice.at + splice.count] == splice.steps { return }
-  push(edit @undos, apply(edit @steps, edit @row, splice))
+  push(edit @undos, splice_in(edit @steps, edit @row, splice))
   @redos = Frozen.of([])
 }
 
@@ -271,7 +266,7 @@ fn push(edit history: History, splice: Splice) { history.edit_value(all => all.p
 fn pop(edit history: History) -> Splice? { history.edit_value(all => all.pop()) }
 
 // Moves the cursor's row to the change, and returns the splice that reverses it.
-fn apply(edit steps: List<Voltages>, edit row: Size, splice: Splice) -> Splice {
+fn splice_in(edit steps: List<Voltages>, edit row: Size, splice: Splice) -> Splice {
   proved require fits(splice, steps)
   claim steps == spliced(old steps, splice)
   claim fits(result, steps) and spliced(steps, result) == old steps

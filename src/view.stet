@@ -157,7 +157,8 @@ fn press(edit app: App, key: Key, mods: Mods, has_room: Bool) {
       or (last Saves.saved_work() returned saved and saved == (old app).progress().work)
   }
 
-  app.copied_row = none
+  // The message about a copy goes at any key. The others stay until one reaches the level's page.
+  if app.message is some(:copied(_)) { app.message = none }
   if app.overlay == :quit_question or (app.overlay == :rules and has_room) {
     if app.overlay.take() == :quit_question and key is :char('y') and mods is :plain { ui.quit() }
     return
@@ -175,6 +176,9 @@ fn press(edit app: App, key: Key, mods: Mods, has_room: Bool) {
       }
     }
     _ if app.page is :menu => menu.press(edit app, key)
-    else => bench.press(edit app, key)
+    else => {
+      app.message = none
+      bench.press(edit app, key)
+    }
   }
 }

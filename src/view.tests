@@ -100,6 +100,12 @@ test "each charge has one color everywhere, success is green and faults are red"
   expect colors_of("hh+", each("spills", "12 lost")) == [:red]
 }
 
+test "a refusal is red, and the message about a copy is plain" {
+  (keys, text) = each(("+++++", "A ring goes"), ("p", "Nothing has"), ("b", "You haven't"))
+  expect colors_of(keys, text) == [:red]
+  expect colors_of("y", "Copied") == [tui.Style {}.color]
+}
+
 test "each level keeps its own table" {
   expect screen_after("{first_solution}n").contains("2. Upside down")
   expect screen_after(first_solution + "n".repeat(15)).contains("Solved in 2 steps")

@@ -1,11 +1,10 @@
 // The page on which a level is played, and its keys.
 import extra/term_ui as ui
 import extra/tui { Key }
-import ../app { App, Edit, RecordKind, rolling_beats }
+import ../app { App, Edit, Message, RecordKind, rolling_beats }
 import ../attempt { Verdict }
 import ../level { Goal }
 import ../levels
-import ../sheet { Refusal }
 import ./grid
 import ./ledger
 import ./look
@@ -102,19 +101,23 @@ table merit(kind: RecordKind) -> Str {
   :both          => "fewest steps and least heating"
 }
 
-table explain(reason: Refusal) -> Str {
-  :start_is_fixed => "The start can't be changed. Press Enter to add a step below it."
-  :ring_is_stuck  => "That ring is stuck."
-  :out_of_range   => "A ring goes from -4 to +4 volts."
-  :no_record      => "You haven't solved this level yet."
-  :nothing_copied => "Nothing has been copied yet."
-  :breaks_wiring  => "The copied step doesn't fit this level's stuck rings or shared supplies."
+table wording(message: Message) -> Text {
+  :copied(0)                => "Copied the start."
+  :copied(row)              => "Copied step {row}."
+  :refused(:start_is_fixed) => "The start can't be changed. Press Enter to add a step below it."
+  :refused(:ring_is_stuck)  => "That ring is stuck."
+  :refused(:out_of_range)   => "A ring goes from -4 to +4 volts."
+  :refused(:breaks_wiring)  => "The copied step doesn't fit this level's stuck rings or shared supplies."
+  :no_record                => "You haven't solved this level yet."
+  :nothing_copied           => "Nothing has been copied yet."
 }
 
 fn show_status(app: App, verdict: Verdict) {
-  if app.refusal is some(reason) { return ui.label(explain(reason), style: look.bad) }
-  if app.copied_row is some(row) {
-    return ui.label(if row == 0 { "Copied the start." } else { "Copied step {row}." })
+  if app.message is some(message) {
+    return ui.label(
+      wording(message),
+      style: if message is :copied(_) { look.plain } else { look.bad },
+    )
   }
 
   par = levels.pars[app.level_index]
@@ -161,7 +164,6 @@ table edit_for(key: Key) -> Edit? {
 pub fn press(edit app: App, key: Key) {
   was_playing = app.beat is not none
   app.stop_playing()
-  app.refusal = none
   if key is :enter and app.shows_record() { return app.bring_back_record() }
   if edit_for(key) is some(change) { return app.change(change) }
   match key {

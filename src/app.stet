@@ -43,7 +43,7 @@ pub type App {
   pub overlay: Overlay? = none,
   // The charge whose view of the landscape is drawn.
   pub up: Charge = :positive,
-  // `view.press` decides how long this stays.
+  // `view.is_ended_by` says how long this stays.
   pub message: Message? = none,
 }
   claim @sheets.size == levels.all.size and @records.size == levels.all.size

@@ -1,7 +1,7 @@
 // Chooses what the screen shows, and where each key goes.
 import extra/term_ui as ui
 import extra/tui { Event, Key, Mods }
-import ./app { App }
+import ./app { App, Message }
 import ./attempt
 import ./levels
 import ./record { is_recorded }
@@ -15,48 +15,24 @@ const beat_time = 60ms
 
 // This runs again after every key or timer, so the state changes only inside a handler.
 pub fn show(edit app: App) {
-  if app.beat is not none and app.overlay is none and ui.every("beat", beat_time) {
-    app.play_beat()
-  }
-
+  keep_playing(edit app)
   ui.with_size((columns, rows) => {
     has_room = columns >= screen_columns and rows >= screen_rows
-    ui.intercept_keys(event => {
-      (key, mods) = key_in(event) else return false
-      press(edit app, key, mods, has_room)
-
-      // Nothing runs while Ctrl-Z has the game suspended.
-      if key == :char('z') and mods is :ctrl {
-        saver.save_now(app.progress())
-      } else {
-        saver.save_soon(app.progress())
-      }
-
-      mods is :plain  // Ctrl-C, Ctrl-L and Ctrl-Z go on to the library.
-    })
-
-    if not has_room {
-      return ui.text(
-        "Please enlarge the terminal to {screen_columns} by {screen_rows}, or press q to quit."
-      )
+    ui.intercept_keys(event => handle(edit app, event, has_room))
+    if has_room {
+      ui.column(height: :fill, padding: ((columns - screen_columns) / 2, 0), () => show_page(app))
+    } else {
+      show_request_for_room()
     }
-
-    ui.column(height: :fill, padding: ((columns - screen_columns) / 2, 0), () => show_page(app))
   })
 
-  if app.overlay == :quit_question {
-    ui.dialog("quit", "Quit?", () => {
-      ui.text("Your tables and stars aren't saved.")
-      look.show_keys([("y", "quit"), ("Any other key", "keep playing")])
-    })
-  }
+  if app.overlay == :quit_question { show_quit_question() }
 }
 
-fn key_in(event: Event) -> (Key, Mods)? {
-  match event {
-    :key(:char('h'), :ctrl) => (:backspace, :plain)  // Some terminals send Backspace this way.
-    :key(key, mods) => (key, mods)
-    else => none
+// A table that's playing waits while the rules or the question are open.
+fn keep_playing(edit app: App) {
+  if app.beat is not none and app.overlay is none and ui.every("beat", beat_time) {
+    app.play_beat()
   }
 }
 
@@ -69,6 +45,45 @@ fn show_page(app: App) {
 
   if Saves.failure() is some(reason) { ui.text("Not saved: {reason}", style: look.bad) }
 }
+
+fn show_request_for_room() {
+  ui.text("Please enlarge the terminal to {screen_columns} by {screen_rows}, or press q to quit.")
+}
+
+fn show_quit_question() {
+  ui.dialog("quit", "Quit?", () => {
+    ui.text("Your tables and stars aren't saved.")
+    look.show_keys([("y", "quit"), ("Any other key", "keep playing")])
+  })
+}
+
+// Returns false if the event goes on to the library.
+fn handle(edit app: App, event: Event, has_room: Bool) -> Bool {
+  (key, mods) = key_in(event) else return false
+  press(edit app, key, mods, has_room)
+  save_after_key(app, key, mods)
+  not goes_on_to_library(mods)
+}
+
+fn key_in(event: Event) -> (Key, Mods)? {
+  match event {
+    :key(:char('h'), :ctrl) => (:backspace, :plain)  // Some terminals send Backspace this way.
+    :key(key, mods) => (key, mods)
+    else => none
+  }
+}
+
+// Nothing runs while Ctrl-Z has the game suspended, so that key's save can't wait.
+fn save_after_key(app: App, key: Key, mods: Mods) {
+  if key == :char('z') and mods is :ctrl {
+    saver.save_now(app.progress())
+  } else {
+    saver.save_soon(app.progress())
+  }
+}
+
+// The library quits at Ctrl-C, redraws at Ctrl-L and suspends the game at Ctrl-Z.
+fn goes_on_to_library(mods: Mods) -> Bool { mods != :plain }
 
 // The keys that README.md and NOTES.md give for editing a table.
 spec fn is_editing(key: Key) -> Bool {
@@ -95,7 +110,7 @@ spec fn copies_row(app: App, key: Key, mods: Mods, has_room: Bool) -> Bool {
       or (reaches_bench(app, mods, has_room) and app.shows_record()))
 }
 
-// `has_room` is false while the terminal is too small for a page, so that only quitting is offered.
+// `has_room` is false while the terminal is too small for a page.
 fn press(edit app: App, key: Key, mods: Mods, has_room: Bool) {
   // **No key touches another level, takes a star away, or does what can't be taken back.**
   claim app.is_safe_after(old app) and app.can_take_back(old app)
@@ -157,28 +172,52 @@ fn press(edit app: App, key: Key, mods: Mods, has_room: Bool) {
       or (last Saves.saved_work() returned saved and saved == (old app).progress().work)
   }
 
-  // The message about a copy goes at any key. The others stay until one reaches the level's page.
-  if app.message is some(:copied(_)) { app.message = none }
-  if app.overlay == :quit_question or (app.overlay == :rules and has_room) {
-    if app.overlay.take() == :quit_question and key is :char('y') and mods is :plain { ui.quit() }
-    return
+  action = action_for(app, key, mods, has_room)
+  if app.message is some(message) and is_ended_by(message, action) { app.message = none }
+  match action {
+    :open_rules => app.overlay = :rules
+    :close_overlay => app.overlay = none
+    :quit_or_ask => quit_or_ask(edit app)
+    :confirm_quit => {
+      app.overlay = none
+      ui.quit()
+    }
+    :to_menu => menu.press(edit app, key)
+    :to_bench => bench.press(edit app, key)
+    :ignore => {}
+  }
+}
+
+// What a key does, or the page that it goes to.
+type Action = open_rules | close_overlay | quit_or_ask | confirm_quit | to_menu | to_bench | ignore
+
+fn action_for(app: App, key: Key, mods: Mods, has_room: Bool) -> Action {
+  is_plain = mods is :plain
+  if app.overlay == :quit_question {
+    return if is_plain and key is :char('y') { :confirm_quit } else { :close_overlay }
   }
 
-  if mods != :plain or (not has_room and key != :char('q')) { return }
-  match key {
-    :char('?') => app.overlay = :rules
-    :char('q') => {
-      saver.save_now(app.progress())
-      if Saves.saved_work() == app.progress().work {
-        ui.quit()
-      } else {
-        app.overlay = :quit_question
-      }
-    }
-    _ if app.page is :menu => menu.press(edit app, key)
-    else => {
-      app.message = none
-      bench.press(edit app, key)
-    }
+  // A terminal that's too small shows neither a page nor the rules, and offers only to quit.
+  if not has_room {
+    return if is_plain and key is :char('q') { :quit_or_ask } else { :ignore }
   }
+
+  if app.overlay == :rules { return :close_overlay }
+  if not is_plain { return :ignore }
+  match key {
+    :char('?') => :open_rules
+    :char('q') => :quit_or_ask
+    _ if app.page is :menu => :to_menu
+    else => :to_bench
+  }
+}
+
+// The message about a copy goes at any key. The others stay until one goes to the level's page.
+fn is_ended_by(message: Message, action: Action) -> Bool {
+  message is :copied(_) or action is :to_bench
+}
+
+fn quit_or_ask(edit app: App) {
+  saver.save_now(app.progress())
+  if Saves.saved_work() == app.progress().work { ui.quit() } else { app.overlay = :quit_question }
 }

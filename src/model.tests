@@ -1,5 +1,6 @@
 // A plain version of the model, written from its description for the player. It counts clouds where
 // the real code follows particles, and calls none of that code.
+import ./counts { Few }
 import ./landscape { Charge, Voltages }
 import ./trap { Counts, Trap }
 
@@ -131,7 +132,6 @@ fn expect_same(real: Trap, model: Model) {
   }
 }
 
-type Few = Counts where it.all(count => count <= 7)
 type Low = Int where -2 <= it <= 2
 
 // Most landscapes spill everything at once, so these have a wall for each charge at both ends.

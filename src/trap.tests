@@ -1,4 +1,5 @@
-const nobody: Counts = [0; ring_count]
+import ./counts { Few, nobody }
+
 const left_valley: Voltages = [0, 0, -1, 0, 0, 0, 0, 0, 0]
 
 fn twelve_positive() -> Trap { Trap.new(left_valley, [0, 0, 12, 0, 0, 0, 0, 0, 0], nobody) }
@@ -65,8 +66,6 @@ test "clouds that are on their way out don't combine" {
   trap = Trap.new(flat, both, both).after(flat)
   expect trap.positive.census().lost == 6 and trap.negative.census().lost == 6
 }
-
-type Few = Counts where it.all(count => count <= 7)
 
 test "once the clouds have settled, waiting never spills or heats them" (
   start: Voltages,

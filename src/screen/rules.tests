@@ -1,11 +1,10 @@
 // The page has to describe the trap that the player gets, so its numbers are measured on that trap.
 import extra/tui { Frame }
+import ../counts { nobody }
 import ../landscape { Charge, Voltages }
 import ../player { screen_after }
 import ../trap { Counts, Trap }
 import ./profile
-
-const nobody: Counts = [0; 9]
 
 fn one_on(ring: Int) -> Counts {
   var counts = nobody

@@ -9,9 +9,7 @@ import ./player { Player, keys_for, screen_after }
 
 // Returns ring 5's voltage in each step of the first level's table, after these keys.
 fn center_after(keys: Str) -> List<Int> {
-  var player = Player.new()
-  _ = player.press(keys)
-  player.app.sheet().steps.map(voltages => Int(voltages[4]))
+  Player.after(keys).app.sheet().steps.map(voltages => Int(voltages[4]))
 }
 
 test center_after {

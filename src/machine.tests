@@ -7,7 +7,6 @@ import ./levels
 import ./main
 import ./progress
 
-pub const gentle = "-h-\rl-"
 pub const ctrl_c = "\x03"
 pub const save_file = "saves/antiparticles.save"
 

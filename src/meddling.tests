@@ -4,8 +4,8 @@ import server/scenarios {
   HostProcess, becomes_true, main_host, read_file, read_file_bytes, wait, write_file,
 }
 import ./app { App }
-import ./machine { ctrl_c, end, gentle, on_machine, press, save_file, saved_steps, screen, start }
-import ./player { Player }
+import ./machine { ctrl_c, end, on_machine, press, save_file, saved_steps, screen, start }
+import ./player { Player, gentle, save_after }
 import ./progress { Work }
 
 const warning = "Not saved: something else changed the save. Move it away to save this game."
@@ -108,13 +108,6 @@ test "a game that has never had a save, and has nothing to keep, writes none" wi
     expect game.stderr() == "" and read_file_bytes(save_file) is none
     expect main_host().run_function(() => io.exists("saves")) != is_removed
   })
-}
-
-// The save that a game leaves after these keys on the first level.
-fn save_after(keys: Str) -> List<u8> {
-  var player = Player.new()
-  _ = player.press(keys)
-  progress.encode(player.app.progress())
 }
 
 fn saved_bytes() -> List<u8> { read_file_bytes(save_file) else panic("nothing was saved") }
@@ -314,7 +307,7 @@ test "whatever fails as a lost save is written again, it's kept or that's said" 
 }
 
 table Move | keys: Str {
-  solve    | "c-h-\rl-"
+  solve    | "c{gentle}"
   add_step | "\r"
   undo     | "u"
   look     | "f"

@@ -3,7 +3,11 @@ import extra/term_ui as ui
 import extra/tui { Frame }
 import ./app { App }
 import ./landscape { Voltages }
+import ./progress
 import ./view
+
+// On a fresh table, these keys solve the first level as its hint says: in 2 steps, with heating 8.
+pub const gentle = "-h-\rl-"
 
 pub data Player { app: App, session: ui.Session }
 
@@ -11,6 +15,13 @@ pub data Player { app: App, session: ui.Session }
 pub fn Player.new(size: (Int, Int) = (80, 24)) -> Player {
   var player = Player { app: App.new(), session: ui.Session.new(size) }
   _ = player.press("\r")
+  player
+}
+
+// Returns a player who has opened the first level, and then pressed these keys.
+pub fn Player.after(keys: Str) -> Player {
+  var player = Player.new()
+  _ = player.press(keys)
   player
 }
 
@@ -24,10 +35,9 @@ pub fn Player.press(edit self, keys: Str) -> Text {
   @frame().text()
 }
 
-pub fn screen_after(keys: Str) -> Text {
-  var player = Player.new()
-  player.press(keys)
-}
+pub fn screen_after(keys: Str) -> Text { Player.new().press(keys) }
+
+pub fn save_after(keys: Str) -> List<u8> { progress.encode(Player.after(keys).app.progress()) }
 
 // Returns the keys that fill in a fresh table with these steps.
 pub fn keys_for(steps: [Voltages]) -> Text {

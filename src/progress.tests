@@ -2,17 +2,11 @@ import random
 import ./app { App }
 import ./landscape { Voltages, Volts }
 import ./levels
-import ./player { Player, keys_for }
+import ./player { Player, gentle, keys_for, save_after }
 import ./record { Record }
 import ./sheet { Splice }
 
 fn load(contents: [u8]) -> App? { App.restore(try decode(contents)) }
-
-fn progress_after(keys: Str) -> Progress {
-  var player = Player.new()
-  _ = player.press(keys)
-  player.app.progress()
-}
 
 // Presses this key until it has run through the history, and returns the tables on the way.
 fn Player.retrace(edit self, key: Str) -> List<List<Voltages>> {
@@ -44,7 +38,7 @@ test "a game comes back with its tables, history, records and level" (seed: u64)
 }
 
 test "a save that's cut short, added to or changed in any byte is refused" {
-  contents = encode(progress_after("-h-\rl-"))
+  contents = save_after(gentle)
   expect load(contents) is not none and load(contents + [0]) is none
   for at in 0..contents.size {
     var changed = copy contents

@@ -2,7 +2,7 @@
 // screen, and not by the page that the game thinks is open.
 import random
 import extra/tui { Key, Mods }
-import ./player { Player }
+import ./player { Player, gentle }
 
 const keyboard: List<Text> = [
   "+", "-", "0", "\r", "x", "c", "u", "r", "j", "l", "f", "s", "b", "n", " ", "\x1b", "?", "q", "y",
@@ -40,7 +40,7 @@ fn expect_as_shown(edit player: Player, key: Str) {
 
 test "a key does what the screen says, and touches no table that's out of sight" (seed: u64) {
   var player = Player.new(), rng = random.new(seed)
-  if rng.below(2) == 0 { _ = player.press("-h-\rl-") }  // This earns a record.
+  if rng.below(2) == 0 { _ = player.press(gentle) }  // This earns a record.
   for _ in 0..100 {
     if rng.below(4) == 0 { player.session.resize(sizes[rng.below(sizes.size)]) }
     expect_as_shown(edit player, keyboard[rng.below(keyboard.size)])
@@ -87,13 +87,12 @@ table keys_named(name: Str) -> Str {
 }
 
 // After this the table has a record, a copy, and something to undo and to redo.
-const busy_table = "-h-\rl-y\r\ru"
+const busy_table = "{gentle}y\r\ru"
 
 test "every key that a page lists does something there" {
   // Any two of these keys reach the list, the table, and each stored solution and record.
   ways = ["", "s", "b", "\x1b"]
-  var player = Player.new()
-  _ = player.press(busy_table + each(ways) + each(ways))
+  var player = Player.after(busy_table + each(ways) + each(ways))
   lines = player.frame().runs()
   listed = lines.last_items(2).flat_map(line => line.filter(run => run.style.bold))
   expect not listed.is_empty()

@@ -200,8 +200,7 @@ fn expect_profile(lines: [Str], run: Run, row: Size, up: Int) {
 
 // Types these keys on a level, and then walks down its table, comparing each screen.
 fn expect_model(index: Size, keys: Str) {
-  var player = Player.new()
-  _ = player.press("n".repeat(index) + keys)
+  var player = Player.after("n".repeat(index) + keys)
   run = Run.new(levels.all[index], player.app.sheet().steps)
   _ = player.press("k".repeat(run.states.size))
   for row in 0..run.states.size {

@@ -34,8 +34,7 @@ test "a key on too small a terminal ends the message about a copy, but not a ref
     ("y", "", "Copied step 1."),
   )
 
-  var player = Player.new()
-  _ = player.press(first_key)
+  var player = Player.after(first_key)
   player.session.resize((60, 8))
   _ = player.press(key_while_small)
   player.session.resize((80, 24))

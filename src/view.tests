@@ -1,18 +1,15 @@
 import extra/tui { Color }
 import ./landscape { Voltages }
 import ./levels
-import ./player { Player, keys_for, screen_after }
+import ./player { Player, gentle, keys_for, screen_after }
 
 const up = "\x1b[A"
 const escape = "\x1b"
 const left = "\x1b[D"
 
-// The two steps that the first level's hint describes.
-const first_solution = "-{left}-\rl-"
-
 test "following the first hint solves the first level" {
   expect screen_after("").contains("Not solved yet.")
-  screen = screen_after(first_solution)
+  screen = screen_after(each(gentle, gentle.replace("h", left)))
   expect screen.contains("Solved in 2 steps, with heating 8.")
   expect screen.contains("     1    0    0   -1●  -1●  -1●   0    0    0    0           0       0")
   expect screen.contains(
@@ -42,7 +39,7 @@ test "combining the particles that were to be gathered is pointed out" {
 
 test "Ctrl-H removes a step, since some terminals send Backspace that way" {
   var player = Player.new()
-  expect player.press("{first_solution}\x08").contains("Not solved yet.")
+  expect player.press("{gentle}\x08").contains("Not solved yet.")
   expect player.app.sheet().steps.size == 1
   expect player.press("u").contains("Solved in 2 steps, with heating 8.")
 
@@ -66,8 +63,7 @@ test "each page lists its keys" {
     "←↑↓→ move + - volts Enter add step x remove u undo r redo c clear y copy p paste",
     "Space play  f flip  s solutions  b records  n next  Esc levels  ? rules  q quit",
   ]
-  expect screen_after("{first_solution}b").lines()[22]
-    == "←↑↓→ move  Enter make this your table  y copy"
+  expect screen_after("{gentle}b").lines()[22] == "←↑↓→ move  Enter make this your table  y copy"
   expect screen_after(escape).lines().last() == "↑↓ choose  Enter play  ? rules  q quit"
 }
 
@@ -78,8 +74,7 @@ test "a stored solution's page lists only the keys that work there" {
 }
 
 test "the cursor is shown on the cell that a key changes, and on the level that it opens" {
-  var player = Player.new()
-  _ = player.press("\r\rkll+++")
+  var player = Player.after("\r\rkll+++")
   expect ui.highlighted_text(player.frame()).lines().last()?.trim() == "+3"
   _ = player.press("{escape}jj")
   expect ui.highlighted_text(player.frame()).trim().starts_with("3  Two into one")
@@ -87,8 +82,7 @@ test "the cursor is shown on the cell that a key changes, and on the level that 
 
 // The colors in which this text is drawn after these keys.
 fn colors_of(keys: Str, text: Str) -> List<Color> {
-  var player = Player.new()
-  _ = player.press(keys)
+  var player = Player.after(keys)
   runs = player.frame().runs().flat_map(line => line.filter(run => run.text.contains(text)))
   Set.of(runs.map(run => run.style.color)).keys()
 }
@@ -96,7 +90,7 @@ fn colors_of(keys: Str, text: Str) -> List<Color> {
 test "each charge has one color everywhere, success is green and faults are red" {
   both_charges = "nnnnnnss" + each("", "f", "j", "k")
   expect colors_of(both_charges, "●") == [:yellow] and colors_of(both_charges, "○") == [:cyan]
-  expect colors_of(first_solution, each("Solved", "solved", "★")) == [:green]
+  expect colors_of(gentle, each("Solved", "solved", "★")) == [:green]
   expect colors_of("hh+", each("spills", "12 lost")) == [:red]
 }
 
@@ -107,8 +101,8 @@ test "a refusal is red, and the message about a copy is plain" {
 }
 
 test "each level keeps its own table" {
-  expect screen_after("{first_solution}n").contains("2. Upside down")
-  expect screen_after(first_solution + "n".repeat(15)).contains("Solved in 2 steps")
+  expect screen_after("{gentle}n").contains("2. Upside down")
+  expect screen_after(gentle + "n".repeat(15)).contains("Solved in 2 steps")
 }
 
 test "a long table scrolls to the cursor" {
@@ -147,12 +141,12 @@ test "a table can be left with only its start, which can't be removed" {
 
 test "a screen of any size can be drawn" (columns: u8, rows: u8) {
   var player = Player.new((Int(columns), Int(rows)))
-  expect player.press(first_solution).contains("Solved") == (columns >= 80 and rows >= 24)
+  expect player.press(gentle).contains("Solved") == (columns >= 80 and rows >= 24)
 }
 
 test "keys leave the table alone while the terminal is too small to show it" {
   var player = Player.new()
-  before = player.press(first_solution)
+  before = player.press(gentle)
   player.session.resize((60, 8))
   expect player.press("c\r\r").contains("Please enlarge")
   player.session.resize((80, 24))
@@ -160,8 +154,7 @@ test "keys leave the table alone while the terminal is too small to show it" {
 }
 
 test "q quits from a small terminal, even if the rules were open" {
-  var player = Player.new()
-  _ = player.press("?")
+  var player = Player.after("?")
   player.session.resize((60, 8))
   expect player.press("").contains("press q to quit")
   _ = player.press("q")
@@ -170,7 +163,7 @@ test "q quits from a small terminal, even if the rules were open" {
 
 test "the ledger accounts for every particle, and gives each cloud's energy" {
   // Ring 5 drops by two volts, and the shake spills the two thirds that were on rings 3 and 4.
-  screen = screen_after("{first_solution}-")
+  screen = screen_after("{gentle}-")
   for line in [
     "start     12●    0○",
     "trapped    4     0",
@@ -188,8 +181,7 @@ test "the rules fit on the screen, and the key that closes them does nothing els
   expect screen.contains("Any key") and not screen.contains("…")
   expect screen_after("?+") == screen_after("")
 
-  var player = Player.new()
-  _ = player.press(each("?y", "?q"))
+  var player = Player.after(each("?y", "?q"))
   expect not player.session.has_quit()
 }
 
@@ -202,7 +194,7 @@ test "the menu lists every level, and opens the chosen one" {
 }
 
 test "the menu gives each level its own stars and bests, beside its pars" {
-  screen = screen_after("{first_solution}n{keys_for(levels.all[1].quick)}n{escape}")
+  screen = screen_after("{gentle}n{keys_for(levels.all[1].quick)}n{escape}")
   expect screen.contains("4 of 45 ★")
   expect screen.lines()[6..9].map(line => line.trim()) == [
     "1  First carry           ★ ☆ ★       2   par 1           8   par 8",
@@ -214,7 +206,7 @@ test "the menu gives each level its own stars and bests, beside its pars" {
 test "the stars for steps and for heating can come from different tables, and are kept" {
   var player = Player.new()
   expect player.press("").contains("☆ solve  ☆ 1 step  ☆ heating 8")
-  expect player.press(first_solution).contains("★ solve  ☆ 1 step  ★ heating 8")
+  expect player.press(gentle).contains("★ solve  ☆ 1 step  ★ heating 8")
   screen = player.press("c-l+hhh+h+")
   expect screen.contains("Solved in 1 step, with heating 12.")
   expect screen.contains("★ solve  ★ 1 step  ★ heating 8")
@@ -266,7 +258,7 @@ test "looking at the stored solutions earns nothing, and leaves the player's tab
 const quick_solution = "-l+hhh+h+"
 
 // The first level then has two records, and the quick one is the player's table.
-const both_solutions = "{first_solution}c{quick_solution}"
+const both_solutions = "{gentle}c{quick_solution}"
 
 // The lines of the screen that a key changes, after these keys.
 fn changed_by(keys: Str, key: Str) -> List<Text> {
@@ -278,15 +270,15 @@ fn changed_by(keys: Str, key: Str) -> List<Text> {
 }
 
 test "with no record, b only says so" {
-  keys = each("-", "-s", "{first_solution}n")
+  keys = each("-", "-s", "{gentle}n")
   expect changed_by(keys, "b") == ["You haven't solved this level yet."]
 }
 
 test "b shows a table that holds both records once" {
-  screen = screen_after("{first_solution}cb")
+  screen = screen_after("{gentle}cb")
   expect screen.contains("your record for fewest steps and least heating,")
   expect screen.contains("Solved in 2 steps, with heating 8.") and not screen.contains("…")
-  expect screen_after("{first_solution}cbb") == screen_after("{first_solution}c")
+  expect screen_after("{gentle}cbb") == screen_after("{gentle}c")
 }
 
 test "b shows the record for steps, then the one for heating, and then the player's table" {
@@ -315,14 +307,13 @@ test "Enter on a record makes it the player's table, as one edit" {
 
 test "Enter on a record that's already the player's table leaves the history alone" {
   var player = Player.new()
-  screen = player.press("{first_solution}cu")
+  screen = player.press("{gentle}cu")
   before = player.app.sheets
   expect player.press("b\r") == screen and player.app.sheets == before
 }
 
 test "a record stops at the solving step, and only a better table replaces it" {
-  var player = Player.new()
-  _ = player.press("\r\rkk" + keys_for([[0, 2, 0, 0, -1, 2, 0, 0, 0]]))
+  var player = Player.after("\r\rkk" + keys_for([[0, 2, 0, 0, -1, 2, 0, 0, 0]]))
   expect player.app.sheet().steps.size == 3
   expect player.press("b").contains("Solved in 1 step, with heating 24.")
   expect player.app.sheet().steps == [[0, 2, 0, 0, -1, 2, 0, 0, 0]]
@@ -337,7 +328,7 @@ test "a record stops at the solving step, and only a better table replaces it" {
 }
 
 test "y says which row it copied, in the player's table or in a record" {
-  keys = first_solution + each("", "cbj")
+  keys = gentle + each("", "cbj")
   expect changed_by(keys, "y") == ["Copied step 2."]
   expect changed_by("{keys}k", "y") == ["Copied step 1."]
   expect changed_by("{keys}kk", "y") == ["Copied the start."]
@@ -357,21 +348,20 @@ test "y copies nothing from a stored solution or on the list, and an earlier cop
 }
 
 test "y stops the playing, and copies the step that it had reached" {
-  var player = Player.new()
-  _ = player.press("{first_solution} ")
+  var player = Player.after("{gentle} ")
   _ = player.watch(10)
   _ = player.press("y")
   expect player.watch(40).contains("Copied step 1.")
 }
 
-// The first level's start, and the steps of `first_solution`.
+// The first level's start, and the steps of `gentle`.
 const unchanged: Voltages = [0, 0, -1, 0, 0, 0, 0, 0, 0]
 const spread: Voltages = [0, 0, -1, -1, -1, 0, 0, 0, 0]
 const gathered: Voltages = [0, 0, -1, -1, -2, 0, 0, 0, 0]
 
 test "p adds the copied step below the cursor as one edit, and y leaves the history alone" {
   var player = Player.new()
-  expect player.press("{first_solution}y").contains("Copied step 2.")
+  expect player.press("{gentle}y").contains("Copied step 2.")
   pasted = player.press("kkp")
   expect pasted.contains("A cloud spills in step 1.")
   expect player.app.sheet().steps == [gathered, spread, gathered]
@@ -382,7 +372,7 @@ test "p adds the copied step below the cursor as one edit, and y leaves the hist
 
 test "the copy keeps the voltages that its step had, and can be pasted again" {
   var player = Player.new()
-  expect player.press("{first_solution}ky+p").contains("Solved in 3 steps, with heating 8.")
+  expect player.press("{gentle}ky+p").contains("Solved in 3 steps, with heating 8.")
   edited: Voltages = [0, 0, -1, -1, 0, 0, 0, 0, 0]
   expect player.app.sheet().steps == [edited, spread, gathered]
   _ = player.press("p")
@@ -391,8 +381,7 @@ test "the copy keeps the voltages that its step had, and can be pasted again" {
 }
 
 test "a record's steps can be copied, and pasted into the player's table" {
-  var player = Player.new()
-  _ = player.press("{first_solution}cbyp")
+  var player = Player.after("{gentle}cbyp")
   expect player.app.sheet().steps == [spread, gathered]
   _ = player.press("{escape}p")
   expect player.app.sheet().steps == [unchanged, spread]
@@ -416,11 +405,11 @@ test "a paste counts for the records" {
 }
 
 test "with nothing copied, p only says so" {
-  expect changed_by(each("", "k", first_solution), "p") == ["Nothing has been copied yet."]
+  expect changed_by(each("", "k", gentle), "p") == ["Nothing has been copied yet."]
 }
 
 test "p does nothing in a record or a stored solution, or on the list" {
-  keys = first_solution + each("", "y") + each("b", "s", escape)
+  keys = gentle + each("", "y") + each("b", "s", escape)
   var player = Player.new()
   screen = player.press(keys)
   before = player.app.sheets
@@ -430,8 +419,7 @@ test "p does nothing in a record or a stored solution, or on the list" {
 test "p refuses a step that doesn't fit the level's wiring, and keeps the copy and the history" {
   // Level 5 has a stuck ring, and level 10 has shared supplies.
   index = each(4, 9)
-  var player = Player.new()
-  _ = player.press("y{"n".repeat(index)}h\ru")
+  var player = Player.after("y{"n".repeat(index)}h\ru")
   before = player.app.sheets
   expect player.press("p")
     .contains("The copied step doesn't fit this level's stuck rings or shared supplies.")
@@ -443,8 +431,7 @@ test "p refuses a step that doesn't fit the level's wiring, and keeps the copy a
 
 test "p takes a step from another level that fits this one's wiring" {
   step: Voltages = [1, 1, 0, 2, -3, 2, 0, 1, 1]
-  var player = Player.new()
-  _ = player.press("{keys_for([step])}y{"n".repeat(each(4, 9))}p")
+  var player = Player.after("{keys_for([step])}y{"n".repeat(each(4, 9))}p")
   expect player.app.sheet().steps == [player.app.level().start, step]
 }
 
@@ -477,7 +464,7 @@ fn Player.watch(edit self, beats: Int) -> Text {
 
 test "Space plays the table from its start, and stops on its last step" {
   var player = Player.new()
-  before = player.press(first_solution)
+  before = player.press(gentle)
   _ = player.press(" ")
   expect player.app.sheet().row == 0
   expect player.watch(8).contains("●●●●····") and player.app.sheet().row == 1
@@ -487,7 +474,7 @@ test "Space plays the table from its start, and stops on its last step" {
 
 test "a record can be flipped and played" {
   var player = Player.new()
-  before = player.press("{first_solution}cbjf")
+  before = player.press("{gentle}cbjf")
   expect before.lines()[2].starts_with("-4")
   _ = player.press(" ")
   expect player.app.sheet().row == 0
@@ -495,8 +482,7 @@ test "a record can be flipped and played" {
 }
 
 test "a key stops the playing where it is" {
-  var player = Player.new()
-  _ = player.press("{first_solution} ")
+  var player = Player.after("{gentle} ")
   _ = player.watch(10)
   stopped = player.press(each(" ", "h", "?"))
   expect player.watch(40) == stopped and player.app.sheet().row == 1
@@ -504,7 +490,7 @@ test "a key stops the playing where it is" {
 
 test "the playing waits while the rules are open, and then goes on by itself" {
   var player = Player.new()
-  before = player.press(first_solution)
+  before = player.press(gentle)
   _ = player.press(" ?")
   _ = player.watch(67)  // This is four seconds.
   _ = player.press("z")

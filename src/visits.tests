@@ -6,9 +6,9 @@ import ./app { App }
 import ./landscape { Voltages }
 import ./levels
 import ./machine {
-  ctrl_c, end, gentle, on_machine, press, save_file, saved_steps, saved_table, screen, start,
+  ctrl_c, end, on_machine, press, save_file, saved_steps, saved_table, screen, start,
 }
-import ./player { keys_for }
+import ./player { gentle, keys_for }
 import ./progress
 import ./record { SavedRecords }
 import ./sheet { Splice }
@@ -177,8 +177,8 @@ test "the last edit is saved at a signal, or when the input ends" with scenarios
   on_machine(() => {
     first = start(0)
     scenarios.set_disk_fault(if delay == 0s { :ok } else { :slow(delay) })
-    press(first, "\r-h-\rl", "Not solved yet.")
-    press(first, "-", "Solved")
+    press(first, "\r{gentle[..gentle.size - 1]}", "Not solved yet.")
+    press(first, gentle.last_bytes(1), "Solved")
     if signal is some(kind) { first.signal(kind) } else { first.close_input() }
     expect first.wait_for_exit(20s) is not none and not first.stderr().contains("Not saved")
 
@@ -294,8 +294,8 @@ test "keys don't wait for a flush that hangs, and the player is told" with scena
   on_machine(() => {
     game = start(0)
     scenarios.set_disk_fault(:slow(1m))
-    press(game, "\r-", "Not solved yet.")
-    press(game, "h-\rl-", "Solved")
+    press(game, "\r{gentle[..1]}", "Not solved yet.")
+    press(game, gentle[1..], "Solved")
     expect becomes_true(11s, () => screen(game).contains("Not saved"))
     game.signal(:term)
     expect game.wait_for_exit(25s) is not none

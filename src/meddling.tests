@@ -1,14 +1,13 @@
 // Whole games in which something else removes or changes the save.
 import io
-import server/scenarios {
-  HostProcess, becomes_true, main_host, read_file, read_file_bytes, wait, write_file,
-}
+import server/scenarios { HostProcess, main_host, read_file, read_file_bytes, wait, write_file }
 import ./app { App }
-import ./machine { ctrl_c, end, on_machine, press, save_file, saved_steps, screen, start }
+import ./machine {
+  Ending, changed_save_warning, ctrl_c, end, expect_no_warning_soon, leave, on_machine, press,
+  save_file, saved_bytes, saved_steps, screen, solve, start,
+}
 import ./player { Player, gentle, save_after }
 import ./progress { Work }
-
-const warning = "Not saved: something else changed the save. Move it away to save this game."
 
 type Removal = folder | file | swap_for_empty
 
@@ -29,40 +28,8 @@ fn put_file_in_place_of_folder() {
   write_file("saves", "plain")
 }
 
-// The ways to leave that never ask.
-type Ending = ctrl_c | sigterm | hangup | end_of_input | ctrl_z_and_kill
-
 // Here none stands for q.
 const quit_or_ending: List<Ending?> = [none] + Ending.all.map(ending => some(ending))
-
-fn leave(game: HostProcess, ending: Ending) {
-  match ending {
-    :ctrl_c => game.type_text(ctrl_c)
-    :sigterm => game.signal(:term)
-    :hangup => game.signal(:hup)
-    :end_of_input => game.close_input()
-    :ctrl_z_and_kill => {
-      game.type_text("\x1a")
-      wait(100ms)
-      game.signal(:kill)
-    }
-  }
-
-  expect game.wait_for_exit(1s) == match ending {
-    :ctrl_c | :end_of_input => 130
-    :sigterm => 143
-    :hangup => 129
-    :ctrl_z_and_kill => 137
-  }
-}
-
-// Starts a game on an empty folder, earns two stars, and gives it time to save them.
-fn solve() -> HostProcess {
-  game = start(0)
-  press(game, "\r{gentle}", "Solved in 2 steps")
-  wait(1s)
-  game
-}
 
 test "a save that has gone is written again on leaving, with no new edit" with scenarios {
   removal = each(Removal.all)
@@ -110,13 +77,7 @@ test "a game that has never had a save, and has nothing to keep, writes none" wi
   })
 }
 
-fn saved_bytes() -> List<u8> { read_file_bytes(save_file) else panic("nothing was saved") }
-
 fn move_save_away() { main_host().run_function(() => io.rename(save_file, "away")) }
-
-fn expect_no_warning_soon(game: HostProcess) {
-  expect becomes_true(1s, () => not screen(game).contains("Not saved"))
-}
 
 test "a save that's copied in is left alone, and q doesn't ask a game with no work" with scenarios {
   chooses_level = each(true, false)
@@ -124,7 +85,7 @@ test "a save that's copied in is left alone, and q doesn't ask a game with no wo
     game = start(0)
     theirs = save_after(gentle)
     write_file(save_file, theirs)
-    if chooses_level { press(game, "j", warning) }
+    if chooses_level { press(game, "j", changed_save_warning) }
     end(game, "q", 0)
     expect game.stderr().contains("Not saved") and saved_bytes() == theirs
     end(start(2), "q", 0)
@@ -156,7 +117,7 @@ test "q asks if the save has been changed, and saves once that's moved away" wit
     press(game, "q", "Quit?")
     press(game, "n", "Solved in 2 steps")
     wait(1s)
-    expect screen(game).lines().last() == warning and saved_bytes() == theirs
+    expect screen(game).lines().last() == changed_save_warning and saved_bytes() == theirs
 
     move_save_away()
     game.type_text("k")
@@ -173,12 +134,12 @@ test "a changed save is noticed at the next edit, and its warning outlasts undo"
     theirs = change_save(:cut_short)
     game.type_text("k")
     expect scenarios.consistently(1s, () => not screen(game).contains("Not saved"))
-    press(game, "+", warning)
+    press(game, "+", changed_save_warning)
     press(game, "?", "Any key")
     expect not screen(game).contains("Not saved")
-    press(game, "z", warning)
+    press(game, "z", changed_save_warning)
     press(game, "u", "Solved in 2 steps")
-    expect scenarios.consistently(1s, () => screen(game).contains(warning))
+    expect scenarios.consistently(1s, () => screen(game).contains(changed_save_warning))
     press(game, "q", "Quit?")
     end(game, "y", 0)
     expect saved_bytes() == theirs
@@ -216,7 +177,7 @@ test "the warning goes at the next key, once the game's own bytes are back" with
     game = solve()
     mine = saved_bytes()
     _ = change_save(change)
-    press(game, "\r", warning)
+    press(game, "\r", changed_save_warning)
     write_file(save_file, mine)
     game.type_text("k")
     expect_no_warning_soon(game)
@@ -260,7 +221,7 @@ test "once the save has been missed, q asks about all work until a save succeeds
     mine = saved_bytes()
     if was_changed {
       _ = change_save(:other_save)
-      press(game, "n", warning)
+      press(game, "n", changed_save_warning)
       write_file(save_file, mine)
       scenarios.set_disk_fault(:full)
     } else {

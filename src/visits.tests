@@ -1,19 +1,17 @@
 // Whole games, one after another or side by side, on a simulated machine.
 import sim
-import unix { SignalKind }
-import server/scenarios { becomes_true, main_host, read_file_bytes, run_command, wait, write_file }
+import server/scenarios { becomes_true, main_host, run_command, wait, write_file }
 import ./app { App }
 import ./landscape { Voltages }
 import ./levels
 import ./machine {
-  ctrl_c, end, on_machine, press, save_file, saved_steps, saved_table, screen, start,
+  Ending, ctrl_c, end, expect_no_warning_soon, full_disk_warning, leave, on_machine, press,
+  save_file, saved_bytes, saved_steps, saved_table, screen, solve, start,
 }
 import ./player { gentle, keys_for }
 import ./progress
 import ./record { SavedRecords }
 import ./sheet { Splice }
-
-const warning = "Not saved: antiparticles.save can't be written: the disk is full"
 
 // An earlier build wrote this, after the keys of the test that uses it.
 const earlier_save: [u8] = embed "golden/two_stars.save"
@@ -37,20 +35,20 @@ test "tables, history, records and the chosen level come back" with scenarios {
     press(second, "\x1bk\r", "     1    0    0   -1●   0    0    0    0    0    0")
     expect not screen(second).contains("\n     2 ")
     press(second, "u", "Solved in 2 steps, with heating 8.")
-    end(second, ctrl_c, 130)
+    leave(second, :ctrl_c)
 
     third = start(2)
     press(third, "\r", "Solved in 2 steps, with heating 8.")
     press(third, "r", "Not solved yet.")
     press(third, "b", "Solved in 2 steps, with heating 8.")
-    end(third, ctrl_c, 130)
+    leave(third, :ctrl_c)
   })
 }
 
 test "a save has the same bytes as an earlier build's, and opens as it was left" with scenarios {
   on_machine(() => {
     end(start(0), "\r{gentle}cnq", 0)
-    expect earlier_save.size == 472 and read_file_bytes(save_file) == earlier_save
+    expect earlier_save.size == 472 and saved_bytes() == earlier_save
 
     second = start(2)
     press(second, "k\ru", "Solved in 2 steps, with heating 8.")  // Level 2 was chosen.
@@ -107,7 +105,7 @@ test "the folder is the option's, else under XDG_STATE_HOME, else under HOME" wi
   on_machine(["HOME=/home/ann", state], () => {
     end(start(0, arguments), "\r{gentle}{ctrl_c}", 130)
     expect files() == ["{folder}/antiparticles.save"]
-    end(start(2, arguments), ctrl_c, 130)
+    leave(start(2, arguments), :ctrl_c)
   })
 }
 
@@ -135,8 +133,8 @@ test "it doesn't start with no folder, or one that can't be made" with scenarios
 
 test "it doesn't start on a damaged save, and leaves that alone" with scenarios {
   on_machine(() => {
-    end(start(0), "\r{gentle}{ctrl_c}", 130)
-    whole = read_file_bytes(save_file) else panic("nothing was saved")
+    leave(solve(), :ctrl_c)
+    whole = saved_bytes()
 
     var unstuck = App.new().progress(), unearned = App.new().progress()
     step = Splice { at: 0, count: 1, steps: [[0, -1, 0, 1, 0, 0, 0, 0, 0]] }
@@ -148,16 +146,14 @@ test "it doesn't start on a damaged save, and leaves that alone" with scenarios 
     for contents in [half, [], progress.encode(unstuck), progress.encode(unearned)] {
       write_file(save_file, contents)
       expect_refusal("--saves saves", ["in saves:", "damaged"])
-      expect read_file_bytes(save_file) == contents and files().size == 1
+      expect saved_bytes() == contents and files().size == 1
     }
   })
 }
 
 test "a second game is kept out, but not by one that was killed" with scenarios {
   on_machine(() => {
-    first = start(0)
-    press(first, "\r{gentle}", "Solved")
-    wait(1s)
+    first = solve()
     expect_refusal("--saves saves", ["in saves:", "another game"])
 
     unsaved = start(0, "--no-save")
@@ -167,23 +163,23 @@ test "a second game is kept out, but not by one that was killed" with scenarios 
     first.signal(:kill)
     next = start(2)
     press(next, "\r", "Solved in 2 steps, with heating 8.")
-    end(next, ctrl_c, 130)
+    leave(next, :ctrl_c)
   })
 }
 
 test "the last edit is saved at a signal, or when the input ends" with scenarios {
-  signal: SignalKind? = each(some(:term), some(:hup), some(:int), none)
+  ending: Ending = each(:sigterm, :hangup, :sigint, :end_of_input)
   delay = each(0s, 300ms)
   on_machine(() => {
     first = start(0)
     scenarios.set_disk_fault(if delay == 0s { :ok } else { :slow(delay) })
     press(first, "\r{gentle[..gentle.size - 1]}", "Not solved yet.")
     press(first, gentle.last_bytes(1), "Solved")
-    if signal is some(kind) { first.signal(kind) } else { first.close_input() }
-    expect first.wait_for_exit(20s) is not none and not first.stderr().contains("Not saved")
+    leave(first, ending, time_limit: 20s)
+    expect not first.stderr().contains("Not saved")
 
     scenarios.set_disk_fault(:ok)
-    end(start(2), ctrl_c, 130)
+    leave(start(2), :ctrl_c)
   })
 }
 
@@ -197,7 +193,7 @@ test "the save is never a second behind, even if the keys don't stop" with scena
       expect saved_steps() >= 1 + added - 9
     }
 
-    end(game, ctrl_c, 130)
+    leave(game, :ctrl_c)
     expect saved_steps() == 41
   })
 }
@@ -217,7 +213,7 @@ test "Ctrl-Z doesn't leave an edit waiting to be saved" with scenarios {
 
 test "whatever fails during a game, the save is the old one or a later one" with scenarios {
   on_machine(() => {
-    end(start(0), "\r{gentle}{ctrl_c}", 130)
+    leave(solve(), :ctrl_c)
     game = start(2)
     press(game, "\r", "Solved")
     simulate(() => {
@@ -232,7 +228,7 @@ test "whatever fails during a game, the save is the old one or a later one" with
       expect saved_steps() == 4
     }
 
-    end(start(2), ctrl_c, 130)
+    leave(start(2), :ctrl_c)
   })
 }
 
@@ -240,19 +236,19 @@ test "a failed save is shown, makes q ask, and is tried again after an edit" wit
   on_machine(() => {
     game = start(0)
     scenarios.set_disk_fault(:full)
-    press(game, "\r{gentle}", warning)
+    press(game, "\r{gentle}", full_disk_warning)
     expect screen(game).contains("Solved in 2 steps") and screen(game).contains("q quit")
     expect screen(game).contains("y copy p paste")
     press(game, "\x1b", "15  Checkerboard")
-    expect screen(game).contains(warning) and not screen(game).contains("…")
+    expect screen(game).contains(full_disk_warning) and not screen(game).contains("…")
     press(game, "\rq", "Quit?")
     press(game, "n", "Solved in 2 steps")
     wait(1s)
-    expect screen(game).contains(warning)
+    expect screen(game).contains(full_disk_warning)
 
     scenarios.set_disk_fault(:ok)
     game.type_text("\r")
-    expect becomes_true(1s, () => not screen(game).contains("Not saved"))
+    expect_no_warning_soon(game)
     end(game, "q", 0)
     expect saved_steps() == 3 and game.stderr() == ""
     end(start(2), "q", 0)
@@ -265,7 +261,7 @@ test "a failed save is tried again on quitting, and reported if it still fails" 
   on_machine(() => {
     game = start(0)
     scenarios.set_disk_fault(:full)
-    press(game, "\r{gentle}", warning)
+    press(game, "\r{gentle}", full_disk_warning)
     wait(1s)
     if is_mended { scenarios.set_disk_fault(:ok) }
     end(game, if is_mended { keys[..1] } else { keys }, exit_code)
@@ -278,7 +274,7 @@ test "a failed save is tried again on quitting, and reported if it still fails" 
 
 test "q asks if the save that it starts fails, but only if an edit would be lost" with scenarios {
   on_machine(() => {
-    end(start(0), "\r{gentle}q", 0)
+    end(solve(), "q", 0)
     scenarios.set_disk_fault(:full)
     chooser = start(2)
     end(chooser, "jq", 0)
@@ -297,8 +293,7 @@ test "keys don't wait for a flush that hangs, and the player is told" with scena
     press(game, "\r{gentle[..1]}", "Not solved yet.")
     press(game, gentle[1..], "Solved")
     expect becomes_true(11s, () => screen(game).contains("Not saved"))
-    game.signal(:term)
-    expect game.wait_for_exit(25s) is not none
+    leave(game, :sigterm, time_limit: 25s)
     expect game.stderr().contains("antiparticles: Not saved in")
   })
 }

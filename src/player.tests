@@ -6,6 +6,8 @@ import ./landscape { Voltages }
 import ./progress
 import ./view
 
+pub const escape = "\x1b"
+
 // On a fresh table, these keys solve the first level as its hint says: in 2 steps, with heating 8.
 pub const gentle = "-h-\rl-"
 
@@ -35,7 +37,26 @@ pub fn Player.press(edit self, keys: Str) -> Text {
   @frame().text()
 }
 
+// Returns the text on the screen after this many beats of playing.
+pub fn Player.watch(edit self, beats: Int) -> Text {
+  for _ in 0..beats {
+    @session.advance(view.beat_time)
+    _ = @frame()
+  }
+
+  @frame().text()
+}
+
 pub fn screen_after(keys: Str) -> Text { Player.new().press(keys) }
+
+// The lines of the screen that a key changes, after these keys.
+pub fn changed_by(keys: Str, key: Str) -> List<Text> {
+  before = screen_after(keys)
+  screen_after(keys + key)
+    .lines()
+    .filter(line => not before.lines().has(line))
+    .map(line => "{line}")
+}
 
 pub fn save_after(keys: Str) -> List<u8> { progress.encode(Player.after(keys).app.progress()) }
 

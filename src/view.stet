@@ -11,7 +11,7 @@ import ./screen/look { screen_columns, screen_rows }
 import ./screen/menu
 import ./screen/rules
 
-const beat_time = 60ms
+pub const beat_time = 60ms
 
 // This runs again after every key or timer, so the state changes only inside a handler.
 pub fn show(edit app: App) {

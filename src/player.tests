@@ -11,6 +11,9 @@ pub const escape = "\x1b"
 // On a fresh table, these keys solve the first level as its hint says: in 2 steps, with heating 8.
 pub const gentle = "-h-\rl-"
 
+// These solve it in 1 step, with heating 12.
+pub const quick = "-l+hhh+h+"
+
 pub data Player { app: App, session: ui.Session }
 
 // Returns a player who has opened the first level.

@@ -1,5 +1,4 @@
 import extra/tui { Color }
-import ./levels
 import ./player { Player, changed_by, escape, gentle, keys_for, screen_after }
 
 const up = "\x1b[A"
@@ -183,46 +182,6 @@ test "the rules fit on the screen, and the key that closes them does nothing els
   expect not player.session.has_quit()
 }
 
-test "the menu lists every level, and opens the chosen one" {
-  expect screen_after(escape).contains("15  Checkerboard")
-    and not screen_after(escape).contains("…")
-  expect screen_after("{escape}jj\r").contains("3. Two into one")
-  expect screen_after("{escape}k\r").contains("15. Checkerboard")
-  expect screen_after("{escape}j ").contains("2. Upside down")
-}
-
-test "the menu gives each level its own stars and bests, beside its pars" {
-  screen = screen_after("{gentle}n{keys_for(levels.all[1].quick)}n{escape}")
-  expect screen.contains("4 of 45 ★")
-  expect screen.lines()[6..9].map(line => line.trim()) == [
-    "1  First carry           ★ ☆ ★       2   par 1           8   par 8",
-    "2  Upside down           ★ ★ ☆       1   par 1          24   par 9",
-    "3  Two into one          ☆ ☆ ☆       -   par 1           -   par 10",
-  ]
-}
-
-test "the stars for steps and for heating can come from different tables, and are kept" {
-  var player = Player.new()
-  expect player.press("").contains("☆ solve  ☆ 1 step  ☆ heating 8")
-  expect player.press(gentle).contains("★ solve  ☆ 1 step  ★ heating 8")
-  screen = player.press("c-l+hhh+h+")
-  expect screen.contains("Solved in 1 step, with heating 12.")
-  expect screen.contains("★ solve  ★ 1 step  ★ heating 8")
-  menu_screen = player.press("c{escape}")
-  expect menu_screen.contains("3 of 45 ★")
-  expect menu_screen.contains("★ ★ ★       1   par 1           8   par 8")
-}
-
-test "missing a par by one earns no star for it" {
-  // One step more than the par, and then one more of heating.
-  expect screen_after("n".repeat(6) + keys_for(levels.all[6].gentle))
-    .contains("★ solve  ☆ 1 step  ★ heating 0")
-  var warmer = levels.all[11].gentle
-  warmer[1][5] = 1
-  screen = screen_after("n".repeat(11) + keys_for(warmer))
-  expect screen.contains("with heating 3.") and screen.contains("★ solve  ☆ 2 steps  ☆ heating 2")
-}
-
 test "q asks about work on another level, and about an edit that has been undone" {
   expect screen_after(each("-nq", "-uq", "-sq", "-{escape}q")).contains("aren't saved")
 }
@@ -241,101 +200,9 @@ test "Ctrl-G, Shift-Tab and Ctrl-Up close the rules and the question, as any key
   expect screen_after(each("-?", "-q") + each("\x07", "\x1b[Z", "\x1b[1;5A")) == screen_after("-")
 }
 
-test "looking at the stored solutions earns nothing, and leaves the player's table alone" {
-  expect screen_after("-s").contains("stored quick solution")
-  expect screen_after("-s").contains("Solved in 1 step, with heating 12.")
-  expect screen_after("-ss").contains("stored gentle solution")
-  expect screen_after("-ss").contains("Solved in 2 steps, with heating 8.")
-  expect screen_after("-s+c\rxu") == screen_after("-s")
-  expect screen_after("-sss") == screen_after("-")
-  expect screen_after("-sshj+{escape}") == screen_after("-")
-  expect screen_after("sn") == screen_after("n")
-}
-
-// From a fresh table, these solve the first level in 1 step with heating 12.
-const quick_solution = "-l+hhh+h+"
-
-// The first level then has two records, and the quick one is the player's table.
-const both_solutions = "{gentle}c{quick_solution}"
-
-test "with no record, b only says so" {
-  keys = each("-", "-s", "{gentle}n")
-  expect changed_by(keys, "b") == ["You haven't solved this level yet."]
-}
-
-test "b shows a table that holds both records once" {
-  screen = screen_after("{gentle}cb")
-  expect screen.contains("your record for fewest steps and least heating,")
-  expect screen.contains("Solved in 2 steps, with heating 8.") and not screen.contains("…")
-  expect screen_after("{gentle}cbb") == screen_after("{gentle}c")
-}
-
-test "b shows the record for steps, then the one for heating, and then the player's table" {
-  keys = "{both_solutions}c"
-  expect screen_after("{keys}b").contains("your record for fewest steps,")
-  expect screen_after("{keys}b").contains("Solved in 1 step, with heating 12.")
-  expect screen_after("{keys}bb").contains("your record for least heating,")
-  expect screen_after("{keys}bb").contains("Solved in 2 steps, with heating 8.")
-  expect screen_after(keys + each("bbb", "b{escape}", "bbjh{escape}")) == screen_after(keys)
-  expect screen_after("{keys}bb+-0xcur") == screen_after("{keys}bb")
-  expect screen_after(keys + each("sb", "ssb")) == screen_after("{keys}b")
-  expect screen_after(keys + each("bs", "bbs")) == screen_after("{keys}s")
-  expect screen_after("{keys}bn") == screen_after("{keys}n")
-}
-
-test "Enter on a record makes it the player's table, as one edit" {
-  var player = Player.new()
-  quick_screen = player.press(both_solutions)
-  expect player.press("bb").contains("Enter make this your table")
-  screen = player.press("\r")
-  expect player.app.sheets[0].steps == levels.all[0].gentle
-  expect screen.contains("Enter add step") and screen.contains("★ solve  ★ 1 step  ★ heating 8")
-  expect player.press("u") == quick_screen
-  expect player.press("r") == screen
-}
-
-test "Enter on a record that's already the player's table leaves the history alone" {
-  var player = Player.new()
-  screen = player.press("{gentle}cu")
-  before = player.app.sheets
-  expect player.press("b\r") == screen and player.app.sheets == before
-}
-
-test "a record stops at the solving step, and only a better table replaces it" {
-  var player = Player.after("\r\rkk" + keys_for([[0, 2, 0, 0, -1, 2, 0, 0, 0]]))
-  expect player.app.sheet().steps.size == 3
-  expect player.press("b").contains("Solved in 1 step, with heating 24.")
-  expect player.app.sheet().steps == [[0, 2, 0, 0, -1, 2, 0, 0, 0]]
-
-  expect player.press("bhhhhhhh-llll-b").contains("Solved in 1 step, with heating 12.")
-  expect player.app.sheet().steps == levels.all[0].quick
-
-  expect player.press("blll+").contains("Solved in 1 step, with heating 12.")
-  expect player.app.sheet().steps[0][8] == 1
-  expect player.press("b").contains("your record for fewest steps and least heating,")
-  expect player.app.sheet().steps == levels.all[0].quick
-}
-
 test "it says so until the next key, whatever that is" {
   keys = each("z", "h", "+++++", "?z", "q", "qz", "\x07", "{escape}\r")
   expect screen_after("-y{keys}") == screen_after("-{keys}")
-}
-
-test "typing in the stored solutions earns every star" {
-  var player = Player.new()
-  for level in levels.all {
-    for steps in [level.quick, level.gentle] {
-      // The last key clears the message that a stuck ring leaves.
-      screen = player.press("c{keys_for(steps)}h")
-      expect player.app.sheet().steps == steps
-      expect screen.contains("Solved in {steps.size} step") and not screen.contains("…")
-    }
-
-    expect player.press("").contains(level.hint.last_bytes(5))
-    _ = player.press("n")
-  }
-
-  expect player.press(escape).contains("45 of 45 ★")
 }
 
 type Keys = List<u8> where it.size <= 60

@@ -1,12 +1,28 @@
 // What the status line says about the last key, and for how long.
-import ./player { Player }
+import ./player { Player, escape, screen_after }
 
+const up = "\x1b[A"
 const ctrl_g = "\x07"
 
 // Returns the status line after these keys, without the stars at its right.
 fn Player.status_after(edit self, keys: Str) -> Text {
   screen = @press(keys)
   screen.lines()[19].cut_text("  ").0
+}
+
+test "a key that's refused says why, until the next key on the level's page" {
+  expect screen_after("+++++").contains("from -4 to +4")
+  expect screen_after("{up}+").contains("The start can't be changed.")
+  expect not screen_after("{up}+j").contains("The start can't be changed.")
+}
+
+test "changing a stuck ring is refused, with the reason" {
+  expect screen_after("nnnnh+").contains("That ring is stuck.")
+}
+
+test "the message about a copy lasts until the next key, whatever that is" {
+  keys = each("z", "h", "+++++", "?z", "q", "qz", ctrl_g, "{escape}\r")
+  expect screen_after("-y{keys}") == screen_after("-{keys}")
 }
 
 test "a refusal outlasts the rules, the question and a key with a modifier" {

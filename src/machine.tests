@@ -66,6 +66,9 @@ pub table Ending  | exit_code: Int {
   ctrl_z_and_kill | 137
 }
 
+// Here none stands for q.
+pub const quit_or_ending: List<Ending?> = [none] + Ending.all.map(ending => some(ending))
+
 pub fn leave(game: HostProcess, ending: Ending, time_limit: Duration = 1s) {
   match ending {
     :ctrl_c => game.type_text(ctrl_c)

@@ -75,7 +75,7 @@ test "a paste counts for the records" {
   expect player.press("b").contains("your record") and player.app.sheet().steps == [step]
 }
 
-test "with nothing copied, p only says so" {
+test "p only says that nothing has been copied, if nothing has" {
   expect changed_by(each("", "k", gentle), "p") == ["Nothing has been copied yet."]
 }
 

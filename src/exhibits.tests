@@ -16,7 +16,7 @@ test "looking at the stored solutions earns nothing, and leaves the player's tab
   expect screen_after("sn") == screen_after("n")
 }
 
-test "with no record, b only says so" {
+test "b only says that the level isn't solved, if it has no record" {
   keys = each("-", "-s", "{gentle}n")
   expect changed_by(keys, "b") == ["You haven't solved this level yet."]
 }

@@ -238,7 +238,7 @@ fn press_both(edit player: Player, edit game: Game, key: Str) {
   expect app.copied == game.copied
 }
 
-// All but Space and q, which view.tests tries. `z` isn't one of the game's keys.
+// All but Space and q, which playing.tests and quitting.tests try. `z` isn't one of the game's.
 const keyboard: List<Text> = [
   "+", "=", "-", "_", "0", "\r", "\r", "\r", "x", "\x7f", "\x1b[3~", "c", "u", "u", "u", "r", "r",
   "h", "j", "k", "l", "\x1b[A", "\x1b[B", "\x1b[C", "\x1b[D", "f", "s", "n", "\x1b", "?", "z",

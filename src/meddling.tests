@@ -106,7 +106,7 @@ test "a changed save is noticed at the next edit, and its warning outlasts undo"
   })
 }
 
-test "every ending leaves a changed save alone, and says so" with scenarios {
+test "every ending leaves a changed save alone, and all but a kill report it" with scenarios {
   ending = each(Ending.all)
   on_machine(() => {
     game = solve()
@@ -213,7 +213,7 @@ test "a game whose folder another has taken asks, and leaves that one's save alo
   })
 }
 
-test "whatever fails as a lost save is written again, it's kept or that's said" with scenarios {
+test "a lost save is written again or reported, whatever fails on leaving" with scenarios {
   on_machine(() => {
     game = solve()
     remove(:folder)

@@ -158,6 +158,10 @@ test "the trap agrees with the plain model" (
   compare(start, positive, negative, [start] + steps)
 }
 
-test "it agrees between high walls too" (positive: Few, negative: Few, steps: List<[Low; 5]>) {
+test "the trap agrees with the plain model between high walls" (
+  positive: Few,
+  negative: Few,
+  steps: List<[Low; 5]>,
+) {
   compare(walled([0; 5]), positive, negative, steps.map(walled))
 }

@@ -225,13 +225,13 @@ test "the screen gives the model's numbers for every stored solution" {
   expect_model(each(0..levels.all.size), each("s", "ss"))
 }
 
-test "it gives them when too many combine" {
+test "the screen gives the model's numbers when too many combine" {
   expect Run.new(levels.all[7], levels.all[6].gentle).status() == "Too many combine in step 2."
   expect_model(7, keys_for(levels.all[6].gentle))
 }
 
 // Most tables spill everything at once, so these are solutions with slips in them.
-test "it gives them for tables that go wrong" (seed: u64) {
+test "the screen gives the model's numbers for tables that go wrong" (seed: u64) {
   var rng = random.new(seed)
   index = rng.below(levels.all.size)
   level = levels.all[index]
@@ -240,7 +240,7 @@ test "it gives them for tables that go wrong" (seed: u64) {
   expect_model(index, keys + "h")  // The last key clears any refusal from the status line.
 }
 
-test "it gives them when both charges spill, by both ends" {
+test "the screen gives the model's numbers when both charges spill, by both ends" {
   expect_model(14, keys_for([
     each([0; 9], [0, 0, 0, 0, 4, 0, 0, 0, 0], [0, 0, 0, 4, 0, -4, 0, 0, 0]),
   ]))

@@ -123,7 +123,7 @@ test "--no-save reads and writes nothing, and can't go with --saves" with scenar
   })
 }
 
-test "it doesn't start with no folder, or one that can't be made" with scenarios {
+test "the game doesn't start with no folder, or one that can't be made" with scenarios {
   on_machine(["HOME="], () => {
     expect_refusal("", ["no folder"])
     write_file("plain", "")
@@ -131,7 +131,7 @@ test "it doesn't start with no folder, or one that can't be made" with scenarios
   })
 }
 
-test "it doesn't start on a damaged save, and leaves that alone" with scenarios {
+test "the game doesn't start on a damaged save, and leaves that alone" with scenarios {
   on_machine(() => {
     leave(solve(), :ctrl_c)
     whole = saved_bytes()

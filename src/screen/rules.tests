@@ -46,7 +46,7 @@ fn heat_shed() -> Int {
 }
 
 // If you change these words, change the plain model in model.tests to say the same.
-test "the page gives the whole model, with the trap's own numbers" {
+test "the ? page gives the whole model, with the trap's own numbers" {
   page = """
     How the trap works
     The height of a positive cloud (●) is its ring's voltage, and that of a negative one (○) is the

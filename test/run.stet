@@ -2,6 +2,9 @@
 //
 // Keep this to what needs a real process or a real size. Test whole screens with a ui.Session, and
 // whole games in src/visits.tests.
+//
+// The games share one folder for saves, so each goes on from what the one before left. They're
+// written in the order that they run.
 import exec
 import io
 import net
@@ -9,10 +12,13 @@ import settings
 import tasks
 import extra/tui
 
+const folder: Path = "state/antiparticles"
+const save_file: Path = "state/antiparticles/antiparticles.save"
+
 // `screen` is a terminal emulator.
 type Game { child: exec.Child, terminal: net.ConnId, screen: tui.Pane }
 
-// Every game uses the same folder for saves, so each goes on from the one before.
+// Starts a game, and waits for the list to show this many stars.
 fn Game.start(stars: Int) -> Game {
   program = settings.program("PROGRAM") else panic("PROGRAM isn't set")
   options = exec.Start {
@@ -54,12 +60,14 @@ fn Game.wait_until_killed(self) {
   if ending is not :killed(_) { panic("it didn't end by a signal") }
 }
 
+// Leaves level 1 solved, with the two stars that every later game expects.
 fn solve_and_quit() {
   var game = Game.start(0)
   game.press("\r-h-\rl-", "Solved in 2 steps")
   game.quit()
 }
 
+// Leaves level 1's table cleared.
 fn clear_and_close_the_terminal() {
   var game = Game.start(2)
   game.press("\r", "Solved in 2 steps")
@@ -68,6 +76,7 @@ fn clear_and_close_the_terminal() {
   game.wait_until_killed()
 }
 
+// Finds the cleared table, and leaves it solved again.
 fn undo_and_be_killed() {
   var game = Game.start(2)
   game.press("\r", "Not solved yet")
@@ -77,7 +86,7 @@ fn undo_and_be_killed() {
   game.wait_until_killed()
 }
 
-// The ticket's size: 1,000 steps, and 20,000 edits to undo.
+// Finds level 1 solved. Leaves level 2 chosen, with 1,000 steps and 20,000 edits to undo.
 fn make_a_long_history() {
   var game = Game.start(2)
   game.press("\r", "Solved in 2 steps")
@@ -91,31 +100,7 @@ fn make_a_long_history() {
   game.quit()
 }
 
-// It takes the paste back, so that the next game finds the same table.
-fn paste_into_the_long_table() {
-  var game = Game.start(2)
-  game.press("\rury", "Copied step 1000.")  // Undo and redo take the cursor to the last step.
-  game.press("p", "  1001    0    0    0    0   +1")
-  game.press("uky", "Copied step 999.")
-  game.quit()
-}
-
-fn undo_the_long_history() {
-  var game = Game.start(2)
-  game.press("\r" + "u".repeat(1000), "     1    0    0    0    0    0")
-  for _ in 0..19 {
-    game.press("u".repeat(1000) + "?", "Any key")
-    game.press("z", "2. Upside down")
-  }
-
-  game.press("ur", "     1    0    0    0    0   +1")
-  game.quit()
-}
-
-const folder: Path = "state/antiparticles"
-const save_file: Path = "state/antiparticles/antiparticles.save"
-
-// It makes no edit, and the games after it need the whole history.
+// Makes no edit, so the later games find the long history only if closing wrote the save again.
 fn lose_the_folder_and_close_the_terminal() {
   var game = Game.start(2)
   io.remove_tree(folder)
@@ -123,6 +108,7 @@ fn lose_the_folder_and_close_the_terminal() {
   game.wait_until_killed()
 }
 
+// Removes the changed save at the end, so that quitting writes the long history again.
 fn have_the_long_save_changed() {
   var game = Game.start(2)
   var changed = io.read(save_file)
@@ -132,6 +118,28 @@ fn have_the_long_save_changed() {
   game.press("n", "something else changed the save. Move it away to save this game.")
   if io.read(save_file) != changed { panic("it overwrote a save that wasn't its own") }
   io.remove(save_file)
+  game.quit()
+}
+
+// Finds the long table. Takes the paste back, so that the next game finds the same one.
+fn paste_into_the_long_table() {
+  var game = Game.start(2)
+  game.press("\rury", "Copied step 1000.")  // Undo and redo take the cursor to the last step.
+  game.press("p", "  1001    0    0    0    0   +1")
+  game.press("uky", "Copied step 999.")
+  game.quit()
+}
+
+// Finds all 20,000 edits, after everything that has happened to their save.
+fn undo_the_long_history() {
+  var game = Game.start(2)
+  game.press("\r" + "u".repeat(1000), "     1    0    0    0    0    0")
+  for _ in 0..19 {
+    game.press("u".repeat(1000) + "?", "Any key")
+    game.press("z", "2. Upside down")
+  }
+
+  game.press("ur", "     1    0    0    0    0   +1")
   game.quit()
 }
 

@@ -114,11 +114,11 @@ wiring, but that check is only tested. So are which key makes which edit (apart 
 terminal is too small.
 
 **Saving.** It's proved that any game comes back unchanged from its bytes, that a change counts as
-saved only once a write of it has succeeded, and that `q` asks unless all work counts as saved.
-Ctrl-C isn't covered. It's also proved that the save is only written after a read that found no save
-or the game's own bytes. Loading at the start, refusing a save whose bytes have changed, when saves
-happen, noticing that a save has gone or changed, and all that the folder and the disk do are only
-tested. How quick the keys are with a long history was measured by hand.
+saved only once a write of it has succeeded, and that `q` quits without asking only if all work
+counts as saved. Ctrl-C isn't covered. It's also proved that the save is only written after a read
+that found no save or the game's own bytes. Loading at the start, refusing a save whose bytes have
+changed, when saves happen, noticing that a save has gone or changed, and all that the folder and
+the disk do are only tested. How quick the keys are with a long history was measured by hand.
 
 **Crashes.** It's proved that working out a table always ends, and that no index or sum in the
 game's own code goes out of range. That leaves out the libraries, a few counts that no real table is
